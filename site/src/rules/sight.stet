@@ -18,8 +18,11 @@ pub const heading_length = 65
 // A Point's units are fine enough to place a corner of a scrap without dividing.
 pub const fine_per_centimeter = heading_length * sheet_distance
 
+// Ten kilometers is far beyond any hedge, and keeps the products below from overflowing.
+pub type Coordinate = Int where -1_000_000 <= it <= 1_000_000
+
 // A place on the ground, measured from the middle of the garden.
-pub data Spot { east: Int, north: Int }
+pub data Spot { east: Coordinate, north: Coordinate }
 
 pub data Point { east: Int, north: Int, height: Int }
 
@@ -90,7 +93,7 @@ pub spec fn appears_on(viewpoint: Viewpoint, point: Point, mark: Mark) -> Bool {
 
 // However deep a corner is hung, from the viewpoint it's seen exactly where it was torn from.
 pub proof fn lines_up(viewpoint: Viewpoint, mark: Mark, depth: Int) {
-  require depth > 0
+  require mark.is_on_sheet(), 0 < depth <= farthest_depth
   claim appears_on(viewpoint, viewpoint.point_at(mark, depth), mark)
 }
 

@@ -1,0 +1,108 @@
+// The plan of a garden: a round lawn inside a hedge, what grows on it, and where people stand.
+import ./sight { Mark, Spot, Viewpoint, are_apart, extent, farthest_depth, headings }
+
+// Nobody walks closer than this to the hedge or to a feature.
+pub const elbow_room = 40
+
+// Features are at least this far from each other and from the hedge, so none can wall anyone in.
+const path_width = 180
+
+// A viewpoint has this much open lawn all round it.
+const standing_room = 150
+
+// `radius` is the ground that a feature takes up, and `spread` includes a tree's branches. A
+// feature that isn't tall stays below the lowest line of sight.
+pub table Kind | radius: Int | spread: Int | is_tall: Bool {
+  pond         | 220         | 220         | false
+  flower_bed   | 100         | 100         | false
+  tree         | 25          | 170         | true
+  lamp         | 10          | 30          | true
+}
+
+pub data Feature { kind: Kind, spot: Spot }
+
+pub type Grounds {
+  pub readonly radius: Int,
+  pub readonly viewpoints: List<Viewpoint>,
+  pub readonly features: List<Feature>,
+}
+  // Every viewpoint is on walkable ground, with room to spare.
+  claim every viewpoint in @viewpoints { is_inside(@radius, viewpoint.spot, standing_room) }
+  claim every viewpoint in @viewpoints {
+    every feature in @features { feature.leaves_room(viewpoint.spot, standing_room) }
+  }
+  // Nothing tall stands in a viewpoint's wedge, and no two wedges meet.
+  claim every viewpoint in @viewpoints {
+    every feature in @features { feature.spares_view(viewpoint) }
+  }
+  claim every later in 0..@viewpoints.size {
+    every earlier in 0..later { are_apart(@viewpoints[earlier], @viewpoints[later]) }
+  }
+
+pub fn Grounds.new(radius: Int) -> Grounds { Grounds { radius, viewpoints: [], features: [] } }
+
+fn is_inside(radius: Int, spot: Spot, room: Int) -> Bool {
+  radius > room and spot.is_within(radius - room, Spot { east: 0, north: 0 })
+}
+
+fn Feature.leaves_room(self, spot: Spot, room: Int) -> Bool {
+  not spot.is_within(@kind.radius + room, @spot)
+}
+
+fn Feature.spares_view(self, viewpoint: Viewpoint) -> Bool {
+  not @kind.is_tall or viewpoint.looks_past(@spot, @kind.spread)
+}
+
+// Where a walk begins, just inside the southern hedge.
+pub fn Grounds.gate(self) -> Spot { Spot { east: 0, north: standing_room - @radius } }
+
+pub fn Grounds.is_walkable(self, spot: Spot) -> Bool {
+  is_inside(@radius, spot, elbow_room)
+    and @features.all(feature => feature.leaves_room(spot, elbow_room))
+}
+
+// Returns false, and adds nothing, if the viewpoint would break a rule.
+pub fn Grounds.add_viewpoint(edit self, viewpoint: Viewpoint) -> ignorable Bool {
+  is_allowed = is_inside(@radius, viewpoint.spot, standing_room)
+    and @features.all(feature => feature.leaves_room(viewpoint.spot, standing_room))
+    and @features.all(feature => feature.spares_view(viewpoint))
+    and @viewpoints.all(other => are_apart(other, viewpoint))
+  if is_allowed { @viewpoints.push(viewpoint) }
+  is_allowed
+}
+
+// Returns false, and adds nothing, if the feature would be in the way.
+pub fn Grounds.add_feature(edit self, feature: Feature) -> ignorable Bool {
+  room = feature.kind.radius + path_width
+  is_allowed = is_inside(@radius, feature.spot, room)
+    and feature.leaves_room(@gate(), 2 * standing_room)
+    and @features.all(other => other.leaves_room(feature.spot, room))
+    and @viewpoints.all(viewpoint => feature.leaves_room(viewpoint.spot, standing_room))
+    and @viewpoints.all(viewpoint => feature.spares_view(viewpoint))
+  if is_allowed { @features.push(feature) }
+  is_allowed
+}
+
+pub proof fn viewpoints_are_walkable(grounds: Grounds, index: Int) {
+  require 0 <= index < grounds.viewpoints.size
+  claim grounds.is_walkable(grounds.viewpoints[index].spot)
+}
+
+// This is the harm that `are_apart` is there to prevent. No point where one picture's scrap could
+// hang is on any line of sight to the other picture.
+pub proof fn never_blocks(
+  first: Viewpoint,
+  first_mark: Mark,
+  first_depth: Int,
+  second: Viewpoint,
+  second_mark: Mark,
+  second_depth: Int,
+) {
+  require are_apart(first, second), first_mark.is_on_sheet(), second_mark.is_on_sheet()
+  require 0 <= first_depth <= farthest_depth, 0 <= second_depth <= farthest_depth
+  claim first.point_at(first_mark, first_depth) != second.point_at(second_mark, second_depth)
+
+  wall = headings.first_where(direction => sight.is_parted(first, second, direction)) else return
+  sight.stays_in_wedge(first, first_mark, first_depth, wall)
+  sight.stays_in_wedge(second, second_mark, second_depth, wall.opposite())
+}
