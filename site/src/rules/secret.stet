@@ -1,0 +1,70 @@
+// All that a sender chooses. The whole garden is worked out from this.
+import unicode
+
+pub const most_clues = 5
+pub const most_characters = 80
+pub const most_lines = 6
+
+// This keeps a link short enough to paste into a chat.
+pub const most_dots = 300
+
+// A drawing is this many steps across and down. A link uses the bytes above it as punctuation.
+pub const pad_size = 240
+
+pub type Step = u8 where it < pad_size
+
+pub data Dot { x: Step, y: Step }
+
+// A link stores these by position, so add new ones at the end.
+pub table Paper | label: Str | hue: Int {
+  rose          | "Rose"     | 345
+  marigold      | "Marigold" | 28
+  fern          | "Fern"     | 150
+  lagoon        | "Lagoon"   | 198
+  iris          | "Iris"     | 268
+}
+
+pub data Stroke { paper: Paper, dots: List<Dot> }
+
+pub data Drawing { strokes: List<Stroke> = [] }
+
+pub data Secret { seed: u16, clues: List<Drawing>, message: Text }
+
+pub type Problem =
+  | no_message
+  | too_long(excess: Int)
+  | too_many_lines
+  | too_many_clues
+  | blank_clue(number: Int)
+  | too_much_ink
+
+pub fn Drawing.dot_count(self) -> Int { @strokes.sum(stroke => stroke.dots.size) }
+
+// An emoji, or a letter with its accents, counts as one.
+pub fn character_count(text: Str) -> Int { unicode.graphemes(text).list().size }
+
+// Why no garden can be made from this, if there's a reason. Nothing is ever trimmed to fit.
+pub fn Secret.problem(self) -> Problem? {
+  excess = character_count(@message) - most_characters
+  if unicode.trim(@message).is_empty() { return :no_message }
+  if excess > 0 { return :too_long(excess) }
+  if @message.bytes.count(byte => byte == '\n') >= most_lines { return :too_many_lines }
+  if @clues.size > most_clues { return :too_many_clues }
+  if @clues.any(clue => max(clue.dot_count(), clue.strokes.size) > most_dots) {
+    return :too_much_ink
+  }
+
+  blank = try @clues.find_where(clue => clue.dot_count() == 0)
+  :blank_clue(blank + 1)
+}
+
+pub fn Problem.advice(self) -> Text {
+  match self {
+    :no_message => "Write a message to hide."
+    :too_long(excess) => "The message is {excess.with_noun("character", "characters")} too long."
+    :too_many_lines => "The message can have up to {most_lines} lines."
+    :too_many_clues => "A garden has room for {most_clues} clues."
+    :blank_clue(number) => "Clue {number} is blank. Draw on it, or remove it."
+    :too_much_ink => "A clue has too much detail."
+  }
+}
