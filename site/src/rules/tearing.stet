@@ -1,0 +1,79 @@
+// Tears a sheet into small pieces, and throws away those that have no ink near them.
+import random { Rng }
+import ./secret { Paper }
+import ./sheet { Sheet, distance_to_segment }
+import ./sight { Mark, sheet_bottom, sheet_half_width, sheet_top }
+
+const cell = 32
+const columns = 2 * sheet_half_width / cell
+const rows = (sheet_top - sheet_bottom) / cell
+
+// This is under a quarter of a cell, which keeps every piece convex.
+const wobble = 7
+
+// One piece in this many is an odd color, so that a cloud of them looks like confetti.
+const odd_color_rate = 3
+
+pub data Piece { corners: List<Mark>, paper: Paper }
+
+pub fn tear(sheet: Sheet, edit dice: Rng) -> List<Piece> {
+  claim every piece in result { piece.corners.all(corner => corner.is_on_sheet()) }
+
+  var pieces = List<Piece>()
+  for corners in outlines(edit dice) {
+    center = middle_of(corners)
+    radius = corners.map(corner => distance_to_segment(corner, center, center)).max() else 0.0
+    nearby = sheet.paper_near(center, radius.ceil().to_int_clamped()) else continue
+    is_odd = dice.below(odd_color_rate) == 0
+    paper = if is_odd { Paper.all[dice.below(Paper.all.size)] } else { nearby }
+    pieces.push(Piece { corners, paper })
+  }
+
+  pieces
+}
+
+pub fn middle_of(corners: [Mark]) -> Mark {
+  Mark {
+    across: corners.sum(corner => corner.across) / corners.size,
+    up: corners.sum(corner => corner.up) / corners.size,
+  }
+}
+
+// Neighbors share the knots of one crooked grid, so they cover the sheet with no gap or overlap.
+fn outlines(edit dice: Rng) -> List<List<Mark>> {
+  claim every corners in result { corners.all(corner => corner.is_on_sheet()) }
+
+  var found = List<List<Mark>>()
+  var below = knots(0, edit dice)
+  for row in 1..=rows {
+    above = knots(row, edit dice)
+    for column in 0..columns {
+      (a, b, c, d) = (below[column], below[column + 1], above[column + 1], above[column])
+      match dice.below(3) {
+        0 => found.push([a, b, c, d])
+        1 => found.append([[a, b, c], [a, c, d]])
+        else => found.append([[a, b, d], [b, c, d]])
+      }
+    }
+
+    below = above
+  }
+
+  found
+}
+
+fn knots(row: Int, edit dice: Rng) -> List<Mark> {
+  claim result.all(knot => knot.is_on_sheet())
+
+  var found = List<Mark>()
+  for column in 0..=columns {
+    across = column * cell - sheet_half_width + dice.between(-wobble, wobble)
+    up = row * cell + sheet_bottom + dice.between(-wobble, wobble)
+    found.push(Mark {
+      across: across.clamp(-sheet_half_width, sheet_half_width),
+      up: up.clamp(sheet_bottom, sheet_top),
+    })
+  }
+
+  found
+}
