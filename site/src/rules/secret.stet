@@ -38,6 +38,11 @@ pub type Problem =
   | blank_clue(number: Int)
   | too_much_ink
 
+// A place beyond the pad gives a dot on its edge.
+pub fn Dot.nearest(x: F64, y: F64) -> Dot { Dot { x: nearest_step(x), y: nearest_step(y) } }
+
+fn nearest_step(place: F64) -> Step { u8(place.round().to_int_clamped(0, pad_size - 1)) }
+
 pub fn Drawing.dot_count(self) -> Int { @strokes.sum(stroke => stroke.dots.size) }
 
 // An emoji, or a letter with its accents, counts as one.

@@ -1,0 +1,131 @@
+// Turns a secret into a garden: a picture for each clue and one for the message, each torn up and
+// hung along the lines of sight from its own viewpoint.
+import random { Rng }
+import ./grounds { Grounds, never_blocks }
+import ./lettering { set_lines, spelled }
+import ./planting
+import ./secret { Paper, Secret }
+import ./sheet { Sheet, for_clue }
+import ./sight { Mark, Point, Viewpoint, appears_on, farthest_depth, nearest_depth }
+import ./tearing { Piece }
+
+// A scrap leans by up to this slope, in hundredths, so that it can be seen from the side too.
+const steepest_lean = 130
+
+pub data Corner { mark: Mark, depth: Int }
+
+// `whim` is a number of its own, from which a scrap gets its shade and its way of swaying.
+pub data Scrap { corners: List<Corner>, paper: Paper, whim: Int }
+
+pub data Picture { sheet: Sheet, scraps: List<Scrap> }
+
+pub type Garden {
+  pub readonly seed: Int,
+  pub readonly grounds: Grounds,
+  pub readonly pictures: List<Picture>,
+}
+  claim @pictures.size == @grounds.viewpoints.size, @pictures.size > 0
+  claim every picture in @pictures { picture.is_in_wedge() }
+
+fn Corner.is_in_wedge(self) -> Bool {
+  @mark.is_on_sheet() and nearest_depth <= @depth <= farthest_depth
+}
+
+fn Scrap.is_in_wedge(self) -> Bool { @corners.all(corner => corner.is_in_wedge()) }
+
+fn Picture.is_in_wedge(self) -> Bool { @scraps.all(scrap => scrap.is_in_wedge()) }
+
+pub fn grow(secret: Secret) -> Garden {
+  claim result.pictures.size == secret.clues.size + 1
+
+  // The last picture spells out exactly what was typed.
+  claim result.message() == secret.message
+
+  grounds = planting.lay_out(secret.seed, secret.clues.size + 1)
+  var pictures = List<Picture>()
+  for index, clue in secret.clues {
+    sheet = for_clue(clue, grounds.viewpoints[index], grounds.viewpoints[index + 1].spot)
+    pictures.push(tear_and_hang(sheet, random.stream(secret.seed, index + 1)))
+  }
+
+  words = Sheet { lines: set_lines(secret.message) }
+  pictures.push(tear_and_hang(words, random.stream(secret.seed, 0)))
+  Garden { seed: secret.seed, grounds, pictures }
+}
+
+pub fn Garden.message(self) -> Text { spelled(@pictures[@pictures.size - 1].sheet.lines) }
+
+pub fn Garden.viewpoint(self, index: Int) -> Viewpoint { @grounds.viewpoints[index] }
+
+// Where a corner of one of a picture's scraps hangs.
+pub fn Garden.place_of(self, index: Int, corner: Corner) -> Point {
+  @viewpoint(index).point_at(corner.mark, corner.depth)
+}
+
+fn tear_and_hang(take sheet: Sheet, take dice: Rng) -> Picture {
+  claim result.is_in_wedge(), identical(result.sheet, sheet)
+
+  pieces = tearing.tear(sheet, edit dice)
+  Picture { sheet, scraps: hang_all(pieces, edit dice) }
+}
+
+fn hang_all(pieces: [Piece], edit dice: Rng) -> List<Scrap> {
+  proved require every piece in pieces { piece.corners.all(mark => mark.is_on_sheet()) }
+  claim every scrap in result { scrap.is_in_wedge() }
+
+  // Each piece is hung once, and nothing else is.
+  claim result.size == pieces.size
+  claim every i in 0..pieces.size {
+    result[i].corners.map(corner => corner.mark) == pieces[i].corners
+  }
+
+  var scraps = List<Scrap>()
+  for piece in pieces { scraps.push(hang(piece, edit dice)) }
+  scraps
+}
+
+fn hang(piece: Piece, edit dice: Rng) -> Scrap {
+  proved require piece.corners.all(mark => mark.is_on_sheet())
+  claim result.is_in_wedge(), result.corners.map(corner => corner.mark) == piece.corners
+
+  center = tearing.middle_of(piece.corners)
+  depth = dice.between(nearest_depth, farthest_depth)
+  turn = dice.between(-steepest_lean, steepest_lean)
+  tilt = dice.between(-steepest_lean, steepest_lean) / 2
+  corners = piece.corners.map(mark => {
+    lean = turn * (mark.across - center.across) + tilt * (mark.up - center.up)
+    leaned = depth + depth * lean / (100 * sight.sheet_distance)
+    Corner { mark, depth: leaned.clamp(nearest_depth, farthest_depth) }
+  })
+
+  Scrap { corners, paper: piece.paper, whim: dice.below(1000) }
+}
+
+// A scrap belongs to exactly one picture. From that picture's viewpoint, each of its corners is
+// seen where it was torn from, and from any other, it's on no line of sight to the sheet.
+pub proof fn belongs_to_one_picture(
+  garden: Garden,
+  own: Int,
+  scrap: Scrap,
+  corner: Corner,
+  other: Int,
+  mark: Mark,
+  depth: Int,
+) {
+  require 0 <= own < garden.pictures.size, 0 <= other < garden.pictures.size, own != other
+  require garden.pictures[own].scraps.has(scrap), scrap.corners.has(corner)
+  require mark.is_on_sheet(), 0 <= depth <= farthest_depth
+  claim appears_on(garden.viewpoint(own), garden.place_of(own, corner), corner.mark)
+  claim garden.place_of(own, corner) != garden.viewpoint(other).point_at(mark, depth)
+
+  prove scrap.is_in_wedge()
+  prove corner.is_in_wedge()
+
+  (mine, theirs) = (garden.viewpoint(own), garden.viewpoint(other))
+  sight.lines_up(mine, corner.mark, corner.depth)
+  if own < other {
+    never_blocks(mine, corner.mark, corner.depth, theirs, mark, depth)
+  } else {
+    never_blocks(theirs, mark, depth, mine, corner.mark, corner.depth)
+  }
+}
