@@ -45,11 +45,11 @@ pub fn grow(secret: Secret) -> Garden {
   var pictures = List<Picture>()
   for index, clue in secret.clues {
     sheet = for_clue(clue, grounds.viewpoints[index], grounds.viewpoints[index + 1].spot)
-    pictures.push(tear_and_hang(sheet, random.stream(secret.seed, index + 1)))
+    pictures.push(tear_and_hang(sheet, secret.seed, index + 1))
   }
 
   words = Sheet { lines: set_lines(secret.message) }
-  pictures.push(tear_and_hang(words, random.stream(secret.seed, 0)))
+  pictures.push(tear_and_hang(words, secret.seed, 0))
   Garden { seed: secret.seed, grounds, pictures }
 }
 
@@ -62,9 +62,11 @@ pub fn Garden.place_of(self, index: Int, corner: Corner) -> Point {
   @viewpoint(index).point_at(corner.mark, corner.depth)
 }
 
-fn tear_and_hang(take sheet: Sheet, take dice: Rng) -> Picture {
+// Each picture has its own stream of dice, so editing one leaves the others' scraps as they were.
+fn tear_and_hang(take sheet: Sheet, seed: Int, stream: Int) -> Picture {
   claim result.is_in_wedge(), identical(result.sheet, sheet)
 
+  var dice = random.stream(seed, stream)
   pieces = tearing.tear(sheet, edit dice)
   Picture { sheet, scraps: hang_all(pieces, edit dice) }
 }

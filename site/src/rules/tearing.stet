@@ -46,20 +46,29 @@ fn outlines(edit dice: Rng) -> List<List<Mark>> {
   var found = List<List<Mark>>()
   var below = knots(0, edit dice)
   for row in 1..=rows {
+    invariant below.all(knot => knot.is_on_sheet())
+
     above = knots(row, edit dice)
     for column in 0..columns {
       (a, b, c, d) = (below[column], below[column + 1], above[column + 1], above[column])
-      match dice.below(3) {
-        0 => found.push([a, b, c, d])
-        1 => found.append([[a, b, c], [a, c, d]])
-        else => found.append([[a, b, d], [b, c, d]])
-      }
+      found.append(split_cell(a, b, c, d, edit dice))
     }
 
     below = above
   }
 
   found
+}
+
+fn split_cell(a: Mark, b: Mark, c: Mark, d: Mark, edit dice: Rng) -> List<List<Mark>> {
+  proved require a.is_on_sheet(), b.is_on_sheet(), c.is_on_sheet(), d.is_on_sheet()
+  claim every corners in result { corners.all(corner => corner.is_on_sheet()) }
+
+  match dice.below(3) {
+    0 => [[a, b, c, d]]
+    1 => [[a, b, c], [a, c, d]]
+    else => [[a, b, d], [b, c, d]]
+  }
 }
 
 fn knots(row: Int, edit dice: Rng) -> List<Mark> {
