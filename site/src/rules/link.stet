@@ -1,0 +1,123 @@
+// Writes a secret as the code that follows the # in a link, and reads it back.
+//
+// A code is URL-safe base64 of these bytes: a version, the seed, the clues, `clues_end`, the
+// message and a checksum. Each clue is its strokes and then `clue_end`, and each stroke is its
+// paper, its dots' x's, their y's and then `stroke_end`.
+import codec
+import crc
+import ./secret { Dot, Drawing, Paper, Secret, Stroke, pad_size }
+
+// Links that have been sent rely on `garden.grow` too. If that changes, so must this number.
+const version: u8 = 1
+
+const stroke_end: u8 = 253
+const clue_end: u8 = 254
+const clues_end: u8 = 255
+
+pub fn encode(secret: Secret) -> Text {
+  claim decode(result) == some(secret)
+
+  codec.base64_url(sealed(secret_bytes(secret)))
+}
+
+// Returns none for a code that was cut short or altered on its way.
+pub fn decode(code: Str) -> Secret? {
+  bytes = try codec.from_base64(code)
+  read_secret(try unsealed(bytes))
+}
+
+fn sealed(body: [u8]) -> List<u8> {
+  claim unsealed(result) == some(body)
+
+  var bytes: List<u8> = body
+  bytes.put_be32(crc.crc32(0, body))
+  bytes
+}
+
+fn unsealed(bytes: [u8]) -> [u8]? {
+  if bytes.size < 4 { return none }
+  body = bytes[..bytes.size - 4]
+  if bytes.be32(body.size) == crc.crc32(0, body) { body } else { none }
+}
+
+fn secret_bytes(secret: Secret) -> List<u8> {
+  claim read_secret(result) == some(secret)
+
+  var bytes: List<u8> = [version]
+  bytes.put_be16(secret.seed)
+  bytes.append(clues_bytes(secret.clues))
+  bytes.push(clues_end)
+  bytes.extend(secret.message)
+  bytes
+}
+
+fn read_secret(bytes: [u8]) -> Secret? {
+  if bytes.first() != version { return none }
+  seed = try bytes.be16(1)
+  (clues, some(message)) = bytes[3..].cut(clues_end) else return none
+  Secret { seed, clues: read_clues(clues), message: try message.utf8() }
+}
+
+fn clues_bytes(clues: [Drawing]) -> List<u8> {
+  claim read_clues(result) == clues, not result.has(clues_end)
+
+  join_parts(clues.map(drawing_bytes), clue_end)
+}
+
+fn read_clues(bytes: [u8]) -> List<Drawing> { split_parts(bytes, clue_end).map(read_drawing) }
+
+fn drawing_bytes(drawing: Drawing) -> List<u8> {
+  claim read_drawing(result) == drawing, result.all(byte => byte < clue_end)
+
+  join_parts(drawing.strokes.map(stroke_bytes), stroke_end)
+}
+
+fn read_drawing(bytes: [u8]) -> Drawing {
+  Drawing { strokes: split_parts(bytes, stroke_end).map(read_stroke) }
+}
+
+fn stroke_bytes(stroke: Stroke) -> List<u8> {
+  claim read_stroke(result) == stroke, result.all(byte => byte < stroke_end)
+
+  var bytes: List<u8> = [u8(Int(stroke.paper))]
+  bytes.extend(stroke.dots.map(dot => u8(dot.x)))
+  bytes.extend(stroke.dots.map(dot => u8(dot.y)))
+  bytes
+}
+
+// Only a code that was made by hand has a good checksum and a bad stroke, which is left blank.
+fn read_stroke(bytes: [u8]) -> Stroke {
+  if bytes.is_empty() or bytes[0] >= Paper.all.size or bytes.any(byte => byte >= pad_size) {
+    return Stroke { paper: :rose, dots: [] }
+  }
+
+  count = (bytes.size - 1) / 2
+  Stroke {
+    paper: Paper.all[bytes[0]],
+    dots: List.filled_by(count, i => Dot { x: bytes[1 + i], y: bytes[1 + count + i] }),
+  }
+}
+
+fn join_parts(parts: [List<u8>], end: u8) -> List<u8> {
+  proved require every part in parts { part.all(byte => byte < end) }
+  claim result.all(byte => byte <= end)
+  claim result.parts(end).size == parts.size + 1
+  claim every i in 0..parts.size { result.parts(end)[i] == parts[i] }
+
+  var bytes = List<u8>()
+  for index, part in reverse parts {
+    invariant bytes.parts(end).size == parts.size - index + 1
+    invariant every i in index..parts.size { bytes.parts(end)[i - index] == parts[i] }
+
+    proof parts_join(part, end, bytes)
+    bytes = part + [end] + bytes
+  }
+
+  bytes
+}
+
+fn split_parts(bytes: [u8], end: u8) -> List<[u8]> {
+  var parts = bytes.split(end).list()
+  _ = parts.pop()
+  parts
+}
