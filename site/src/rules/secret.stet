@@ -16,12 +16,12 @@ pub type Step = u8 where it < pad_size
 pub data Dot { x: Step, y: Step }
 
 // A link stores these by position, so add new ones at the end.
-pub table Paper | label: Str | hue: Int {
-  rose          | "Rose"     | 345
-  marigold      | "Marigold" | 28
-  fern          | "Fern"     | 150
-  lagoon        | "Lagoon"   | 198
-  iris          | "Iris"     | 268
+pub table Paper | label: Str | hue: Int | lightness: Int {
+  rose          | "Rose"     | 342      | 44
+  marigold      | "Marigold" | 27       | 47
+  fern          | "Fern"     | 158      | 30
+  lagoon        | "Lagoon"   | 200      | 39
+  iris          | "Iris"     | 268      | 52
 }
 
 pub data Stroke { paper: Paper, dots: List<Dot> }

@@ -11,9 +11,6 @@ const rows = (sheet_top - sheet_bottom) / cell
 // This is under a quarter of a cell, which keeps every piece convex.
 const wobble = 7
 
-// One piece in this many is an odd color, so that a cloud of them looks like confetti.
-const odd_color_rate = 3
-
 pub data Piece { corners: List<Mark>, paper: Paper }
 
 pub fn tear(sheet: Sheet, edit dice: Rng) -> List<Piece> {
@@ -23,9 +20,7 @@ pub fn tear(sheet: Sheet, edit dice: Rng) -> List<Piece> {
   for corners in outlines(edit dice) {
     center = middle_of(corners)
     radius = corners.map(corner => distance_to_segment(corner, center, center)).max() else 0.0
-    nearby = sheet.paper_near(center, radius.ceil().to_int_clamped()) else continue
-    is_odd = dice.below(odd_color_rate) == 0
-    paper = if is_odd { Paper.all[dice.below(Paper.all.size)] } else { nearby }
+    paper = sheet.paper_near(center, radius.ceil().to_int_clamped()) else continue
     pieces.push(Piece { corners, paper })
   }
 

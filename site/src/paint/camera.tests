@@ -1,0 +1,29 @@
+import ../rules/garden
+import ../rules/secret { Secret }
+import ../rules/stamps { Stamp }
+
+// How far each corner of a picture's scraps is drawn from its place on the sheet, in pixels.
+fn misses(index: Int, sidestep: F64) -> List<F64> {
+  grown = garden.grow(Secret { seed: 3, clues: [Stamp.boat.drawing()], message: "Sail away?" })
+  exact = Pose.at(grown.viewpoint(index))
+  camera = Camera(exact.moved(exact.facing + 1.57, sidestep), 1600.0, 1000.0, 0.0)
+  grown.pictures[index].scraps.flat_map(scrap => scrap.corners).map(corner => {
+    seen = camera.project(Place.of(grown.place_of(index, corner)))
+    (x, y) = (800.0 + 0.72 * F64(corner.mark.across), 603.6 - 0.72 * F64(corner.mark.up))
+    (seen.x - x).hypot(seen.y - y)
+  })
+}
+
+test "scraps are drawn joined from the viewpoint, and scattered from a step beside it" {
+  index = each(0, 1)
+  expect misses(index, 0.0).all(miss => miss < 0.001)
+  beside = misses(index, 70.0)
+  expect beside.any(miss => miss < 60.0) and beside.any(miss => miss > 150.0)
+}
+
+test "a polygon is cut where it passes the camera" {
+  camera = Camera(Pose { east: 0.0, north: 0.0 }, 1600.0, 1000.0, 0.0)
+  corners =
+    [(0.0, -100.0), (-100.0, 100.0), (100.0, 100.0)].map(((east, north)) => Place { east, north })
+  expect camera.outline(corners).map(seen => seen.x.round()) == [-1360.0, 80.0, 1520.0, 2960.0]
+}

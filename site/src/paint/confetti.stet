@@ -1,0 +1,147 @@
+// Paints the hanging scraps.
+import browser
+import ../rules/garden { Garden, Scrap }
+import ../rules/pose { ramp }
+import ../rules/secret { Paper }
+import ./camera { Camera, Place, Seen }
+import ./ink
+
+// Scraps fade out as they brush past the face, between these distances.
+const faded_at = 70.0
+const solid_at = 170.0
+
+const thread_length = 150.0
+
+// Each paper in each lightness, from 0 to 100, so that no color has to be written out per frame.
+const shades: List<List<Text>> = Paper.all.map(paper => {
+  List.filled_by(101, lightness => "hsl({paper.hue} 72% {lightness}%)")
+})
+
+// How a picture's scraps look just now. `stir` is the breeze that moves them, which has to be 0
+// for them to join up exactly, and `glow` turns their mixed colors into the picture's true ones.
+pub data Look { stir: F64, glow: F64, opacity: F64 }
+
+// A scrap, with all that doesn't change from frame to frame worked out.
+pub data Hanging {
+  picture: Int,
+  center: Place,
+  corners: List<Place>,
+  print_corners: List<(F64, F64)>,
+  disguise: Paper,
+  true_color: Text,
+  whim: F64,
+}
+
+pub fn Hanging.new(garden: Garden, picture: Int, scrap: Scrap) -> Hanging {
+  corners = scrap.corners.map(corner => Place.of(garden.place_of(picture, corner)))
+  var center = corners[0]
+  for index, corner in corners { center = center.toward(corner, 1.0 / F64(index + 1)) }
+  print_corners = scrap.corners.map(corner => ink.pixel_of(corner.mark))
+  Hanging {
+    picture,
+    center,
+    corners,
+    print_corners,
+    disguise: if scrap.whim % 4 == 0 {
+      scrap.paper
+    } else {
+      Paper.all[scrap.whim % Paper.all.size]
+    },
+    true_color: true_color(scrap),
+    whim: F64(scrap.whim) / 1000.0,
+  }
+}
+
+// The hue drifts across the sheet, and each scrap is a little lighter or darker, as in a mosaic.
+fn true_color(scrap: Scrap) -> Text {
+  hue = scrap.paper.hue + scrap.corners[0].mark.across / 22
+  "hsl({hue} 70% {scrap.paper.lightness + scrap.whim % 11 - 5}%)"
+}
+
+fn Hanging.swung_center(self, stir: F64, seconds: F64) -> Place {
+  phase = seconds * (0.6 + 0.4 * @whim) + @whim * 700.0
+  Place {
+    east: @center.east + 16.0 * stir * phase.sin(),
+    north: @center.north + 16.0 * stir * (phase * 0.8).cos(),
+    height: @center.height,
+  }
+}
+
+// Adds the thread to the pen's path, so that many can be stroked at once.
+pub fn Hanging.add_thread(
+  self,
+  pen: CanvasRenderingContext2D,
+  camera: Camera,
+  look: Look,
+  seconds: F64,
+) {
+  seen = camera.see(@swung_center(look.stir, seconds), 0.0) else return
+  pen.move_to(seen.x, seen.y)
+  pen.line_to(seen.x, seen.y - thread_length * (0.5 + @whim) * seen.scale)
+}
+
+pub fn Hanging.paint(
+  self,
+  pen: CanvasRenderingContext2D,
+  camera: Camera,
+  print: CanvasPattern,
+  look: Look,
+  seconds: F64,
+) {
+  center = @swung_center(look.stir, seconds)
+  depth = camera.depth_of(center)
+  if depth <= faded_at { return }
+
+  twirl = look.stir * 1.4 * (seconds * (0.7 + @whim) + @whim * 300.0).sin()
+  corners = @seen_corners(camera, center, twirl)
+  lightness = F64(@disguise.lightness) + 16.0 + 10.0 * @whim + 8.0 * twirl
+  opacity = look.opacity * ramp(depth, faded_at, solid_at)
+  pen.begin_path()
+  for corner in corners { pen.line_to(corner.x, corner.y) }
+  if look.glow < 1.0 {
+    fill(pen, shades[Int(@disguise)][lightness.to_int_clamped(0, 100)], opacity)
+  }
+
+  if look.glow > 0.0 { fill(pen, @true_color, opacity * look.glow) }
+  pen.global_alpha = opacity
+  fill_with_print(pen, print, @print_corners, corners)
+  pen.global_alpha = 1
+}
+
+fn Hanging.seen_corners(self, camera: Camera, center: Place, twirl: F64) -> List<Seen> {
+  (sine, cosine) = (twirl.sin(), twirl.cos())
+  @corners.map(corner => {
+    (east, north) = (corner.east - @center.east, corner.north - @center.north)
+    camera.project(Place {
+      east: center.east + east * cosine - north * sine,
+      north: center.north + east * sine + north * cosine,
+      height: corner.height,
+    })
+  })
+}
+
+fn fill(pen: CanvasRenderingContext2D, color: Str, opacity: F64) {
+  pen.global_alpha = opacity
+  pen.fill_style = color
+  pen.fill()
+}
+
+// Fills the pen's path with the print, stretched so that three corners of `from` land on `to`.
+fn fill_with_print(
+  pen: CanvasRenderingContext2D,
+  print: CanvasPattern,
+  from: [(F64, F64)],
+  to: [Seen],
+) {
+  (u, v) = from[0]
+  (u1, v1, u2, v2) = (from[1].0 - u, from[1].1 - v, from[2].0 - u, from[2].1 - v)
+  (x1, y1, x2, y2) = (to[1].x - to[0].x, to[1].y - to[0].y, to[2].x - to[0].x, to[2].y - to[0].y)
+  area = u1 * v2 - u2 * v1
+  (a, b) = ((x1 * v2 - x2 * v1) / area, (y1 * v2 - y2 * v1) / area)
+  (c, d) = ((x2 * u1 - x1 * u2) / area, (y2 * u1 - y1 * u2) / area)
+  pen.save()
+  pen.transform(a, b, c, d, to[0].x - a * u - c * v, to[0].y - b * u - d * v)
+  pen.fill_style = print
+  pen.fill()
+  pen.restore()
+}

@@ -1,0 +1,52 @@
+// Prints a whole sheet once, out of sight. Each scrap then shows its own part of that print.
+import browser
+import ../rules/lettering { Line }
+import ../rules/sheet { Sheet, Trace, ink_width }
+import ../rules/sight { Mark, sheet_bottom, sheet_half_width, sheet_top }
+
+const pixels_per_unit = 1.5
+const ink_color = "#fffaea"
+
+// Where a mark is on the print, in pixels.
+pub fn pixel_of(mark: Mark) -> (F64, F64) {
+  (
+    F64(mark.across + sheet_half_width) * pixels_per_unit,
+    F64(sheet_top - mark.up) * pixels_per_unit,
+  )
+}
+
+pub fn print(sheet: Sheet) -> CanvasPattern {
+  (width, height) = pixel_of(Mark { across: sheet_half_width, up: sheet_bottom })
+  canvas = OffscreenCanvas(width, height)
+  pen = canvas.get_context("2d") else panic("a new canvas has a 2D context")
+  for traced in sheet.traces { print_trace(pen, traced) }
+  for line in sheet.lines { print_line(pen, line) }
+  pen.create_pattern(canvas, "no-repeat") else panic("a canvas is always ready to use")
+}
+
+fn print_trace(pen: OffscreenCanvasRenderingContext2D, traced: Trace) {
+  pen.stroke_style = ink_color
+  pen.line_width = F64(ink_width) * pixels_per_unit
+  pen.line_cap = :round
+  pen.line_join = :round
+  pen.begin_path()
+  for index, mark in traced.marks {
+    (x, y) = pixel_of(mark)
+
+    // A line with no length isn't drawn, so the nudge lets a single dot show.
+    if index == 0 { pen.move_to(x + 0.1, y) }
+    pen.line_to(x, y)
+  }
+
+  pen.stroke()
+}
+
+// The browser shapes a whole line at once, so joined and right-to-left scripts come out right.
+fn print_line(pen: OffscreenCanvasRenderingContext2D, line: Line) {
+  (x, y) = pixel_of(Mark { across: 0, up: line.up })
+  pen.font = "italic bold {F64(line.size) * pixels_per_unit}px Georgia, 'Times New Roman', serif"
+  pen.text_align = :center
+  pen.text_baseline = :middle
+  pen.fill_style = ink_color
+  pen.fill_text(line.text.trim_end(), x, y, max_width: F64(line.width) * pixels_per_unit)
+}
