@@ -17,9 +17,10 @@ fn show_sample(canvas: HTMLCanvasElement) {
     drift = pose.ramp(seconds.cos(), 0.5, -1.0)
     looks = List.filled(4, Look { stir: drift, glow: 1.0 - drift, opacity: 1.0 })
     scene.paint(canvas, Shot {
-      pose: exact.moved(exact.facing + 2.0, 250.0 * drift),
+      pose: exact.moved(exact.facing + 2.0, 700.0 * drift),
       zoom: 1.0 - drift,
       seconds,
+      night: 0.2,
       looks,
     })
   }

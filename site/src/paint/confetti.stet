@@ -3,12 +3,16 @@ import browser
 import ../rules/garden { Garden, Scrap }
 import ../rules/pose { ramp }
 import ../rules/secret { Paper }
+import ./brush { Pen }
 import ./camera { Camera, Place, Seen }
 import ./ink
 
 // Scraps fade out as they brush past the face, between these distances.
-const faded_at = 70.0
-const solid_at = 170.0
+const faded_at = 100.0
+const solid_at = 190.0
+
+// No corner gets farther than this from where its scrap's center hangs at rest.
+pub const widest_swing = 110.0
 
 const thread_length = 150.0
 
@@ -54,7 +58,7 @@ pub fn Hanging.new(garden: Garden, picture: Int, scrap: Scrap) -> Hanging {
 
 // The hue drifts across the sheet, and each scrap is a little lighter or darker, as in a mosaic.
 fn true_color(scrap: Scrap) -> Text {
-  hue = scrap.paper.hue + scrap.corners[0].mark.across / 22
+  hue = scrap.paper.hue + scrap.corners[0].mark.across / 32
   "hsl({hue} 70% {scrap.paper.lightness + scrap.whim % 11 - 5}%)"
 }
 
@@ -63,18 +67,12 @@ fn Hanging.swung_center(self, stir: F64, seconds: F64) -> Place {
   Place {
     east: @center.east + 16.0 * stir * phase.sin(),
     north: @center.north + 16.0 * stir * (phase * 0.8).cos(),
-    height: @center.height,
+    height: @center.height + 9.0 * stir * (phase * 1.3).sin(),
   }
 }
 
 // Adds the thread to the pen's path, so that many can be stroked at once.
-pub fn Hanging.add_thread(
-  self,
-  pen: CanvasRenderingContext2D,
-  camera: Camera,
-  look: Look,
-  seconds: F64,
-) {
+pub fn Hanging.add_thread(self, pen: Pen, camera: Camera, look: Look, seconds: F64) {
   seen = camera.see(@swung_center(look.stir, seconds), 0.0) else return
   pen.move_to(seen.x, seen.y)
   pen.line_to(seen.x, seen.y - thread_length * (0.5 + @whim) * seen.scale)
@@ -82,7 +80,7 @@ pub fn Hanging.add_thread(
 
 pub fn Hanging.paint(
   self,
-  pen: CanvasRenderingContext2D,
+  pen: Pen,
   camera: Camera,
   print: CanvasPattern,
   look: Look,
@@ -120,19 +118,14 @@ fn Hanging.seen_corners(self, camera: Camera, center: Place, twirl: F64) -> List
   })
 }
 
-fn fill(pen: CanvasRenderingContext2D, color: Str, opacity: F64) {
+fn fill(pen: Pen, color: Str, opacity: F64) {
   pen.global_alpha = opacity
   pen.fill_style = color
   pen.fill()
 }
 
 // Fills the pen's path with the print, stretched so that three corners of `from` land on `to`.
-fn fill_with_print(
-  pen: CanvasRenderingContext2D,
-  print: CanvasPattern,
-  from: [(F64, F64)],
-  to: [Seen],
-) {
+fn fill_with_print(pen: Pen, print: CanvasPattern, from: [(F64, F64)], to: [Seen]) {
   (u, v) = from[0]
   (u1, v1, u2, v2) = (from[1].0 - u, from[1].1 - v, from[2].0 - u, from[2].1 - v)
   (x1, y1, x2, y2) = (to[1].x - to[0].x, to[1].y - to[0].y, to[2].x - to[0].x, to[2].y - to[0].y)

@@ -1,18 +1,30 @@
 // Paints a whole garden, from back to front.
 import browser
 import ../rules/garden { Garden }
+import ../rules/grounds { Grounds }
 import ../rules/pose { Pose }
+import ./brush { Pen }
 import ./camera { Camera }
 import ./confetti { Hanging, Look }
 import ./ink
+import ./lawn
+import ./props { Prop }
+import ./sky
 
 // A sharper canvas than this costs more time than it's worth.
 const highest_pixel_ratio = 2.0
 
-pub type Scene { scraps: List<Hanging>, prints: List<CanvasPattern> }
+pub type Scene {
+  grounds: Grounds,
+  props: List<Prop>,
+  scraps: List<Hanging>,
+  prints: List<CanvasPattern>,
+}
+
+type Thing = prop(Int) | scrap(Int)
 
 // All that changes from one frame to the next. There's a look for each picture.
-pub data Shot { pose: Pose, zoom: F64, seconds: F64, looks: List<Look> }
+pub data Shot { pose: Pose, zoom: F64, night: F64, seconds: F64, looks: List<Look> }
 
 pub fn Scene.new(garden: Garden) -> Scene {
   var scraps = List<Hanging>()
@@ -20,20 +32,21 @@ pub fn Scene.new(garden: Garden) -> Scene {
     for scrap in picture.scraps { scraps.push(Hanging(garden, index, scrap)) }
   }
 
-  Scene { scraps, prints: garden.pictures.map(picture => ink.print(picture.sheet)) }
+  prints = garden.pictures.map(picture => ink.print(picture.sheet))
+  Scene { grounds: garden.grounds, props: props.plant(garden.grounds), scraps, prints }
 }
 
 pub fn Scene.paint(self, canvas: HTMLCanvasElement, shot: Shot) {
   pen = fitted_pen(canvas) else return
   camera = Camera(shot.pose, F64(canvas.client_width), F64(canvas.client_height), shot.zoom)
-  pen.fill_style = "#1a1640"
-  pen.fill_rect(0, 0, camera.width, camera.height)
+  sky.paint(pen, camera, shot.night, shot.seconds)
+  lawn.paint(pen, camera, @grounds, shot.seconds)
   @paint_threads(pen, camera, shot)
   @paint_by_depth(pen, camera, shot)
 }
 
 // Matches the canvas to its size on the page, and gives a pen that works in the page's pixels.
-fn fitted_pen(canvas: HTMLCanvasElement) -> CanvasRenderingContext2D? {
+fn fitted_pen(canvas: HTMLCanvasElement) -> Pen? {
   ratio = min(window.device_pixel_ratio, highest_pixel_ratio)
   width = (F64(canvas.client_width) * ratio).to_int_clamped()
   height = (F64(canvas.client_height) * ratio).to_int_clamped()
@@ -46,7 +59,7 @@ fn fitted_pen(canvas: HTMLCanvasElement) -> CanvasRenderingContext2D? {
   pen
 }
 
-fn Scene.paint_threads(self, pen: CanvasRenderingContext2D, camera: Camera, shot: Shot) {
+fn Scene.paint_threads(self, pen: Pen, camera: Camera, shot: Shot) {
   pen.line_width = 0.5
   for picture, look in shot.looks {
     pen.begin_path()
@@ -59,15 +72,30 @@ fn Scene.paint_threads(self, pen: CanvasRenderingContext2D, camera: Camera, shot
   }
 }
 
-fn Scene.paint_by_depth(self, pen: CanvasRenderingContext2D, camera: Camera, shot: Shot) {
-  var order = List<(F64, Int)>()
-  for index, scrap in @scraps {
-    if camera.see(scrap.center, 60.0) is some(seen) { order.push((seen.scale, index)) }
+fn Scene.paint_by_depth(self, pen: Pen, camera: Camera, shot: Shot) {
+  for (_, thing) in @farthest_first(camera) {
+    match thing {
+      :prop(index) => @props[index].paint(pen, camera, shot.seconds)
+      :scrap(index) => {
+        scrap = @scraps[index]
+        scrap.paint(pen, camera, @prints[scrap.picture], shot.looks[scrap.picture], shot.seconds)
+      }
+    }
+  }
+}
+
+fn Scene.farthest_first(self, camera: Camera) -> List<(F64, Thing)> {
+  var things = List<(F64, Thing)>()
+  for index, prop in @props {
+    seen = camera.see(prop.place, prop.shape.half_width) else continue
+    things.push((seen.scale, :prop(index)))
   }
 
-  order.sort_with((a, b) => a.0 < b.0)
-  for (_, index) in order {
-    scrap = @scraps[index]
-    scrap.paint(pen, camera, @prints[scrap.picture], shot.looks[scrap.picture], shot.seconds)
+  for index, scrap in @scraps {
+    seen = camera.see(scrap.center, confetti.widest_swing) else continue
+    things.push((seen.scale, :scrap(index)))
   }
+
+  things.sort_with((a, b) => a.0 < b.0)
+  things
 }
