@@ -1,5 +1,36 @@
 @import "stet/look";
 
-/* The build works out the page's colors from this one. `stet doc PAGE-PARTS.look` has the other settings, and the classes. */
-@palette { color: #2a5bd7 }
-canvas { display: block; width: 100vw; height: 100dvh }
+@palette { color: #8f7bea }
+
+/* The garden is always at dusk, so the page is always dark. */
+:root, .dark {
+  color-scheme: dark;
+  --gold: #ffd08a;
+  --soft: #c9c0e4;
+  --background: #15122e;
+  --foreground: #fff6e8;
+  --card: #1e1a40;
+  --popover: #1e1a40;
+  --border: #37315f;
+  --primary: var(--gold);
+  --primary-text: var(--gold);
+  --primary-foreground: #2a1a10;
+  --ring: var(--gold);
+  --radius: 0.75rem;
+  --font-heading: Georgia, "Times New Roman", serif;
+}
+
+h1 { font-style: italic; font-weight: 400; letter-spacing: 0; }
+
+.eyebrow {
+  color: var(--gold);
+  font-size: 0.75rem;
+  letter-spacing: 0.16em;
+  text-transform: uppercase;
+}
+
+.glass {
+  border: 1px solid rgb(255 255 255 / 0.12);
+  border-radius: 1rem;
+  background: rgb(19 16 44 / 0.78);
+}

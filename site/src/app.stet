@@ -1,35 +1,27 @@
-import browser
-import ./paint/confetti { Look }
-import ./paint/scene { Scene, Shot }
-import ./rules/garden
-import ./rules/pose { Pose }
-import ./rules/secret { Secret }
-import ./rules/stamps { Stamp }
+// A garden is all in the part of its link after the #, which a browser never sends to a server.
+import router
+import site
+import ./rules/link
+import ./walk/walk { Walk }
 
-fn show_sample(canvas: HTMLCanvasElement) {
-  clues = [Stamp.cup.drawing(), Stamp.boat.drawing(), Stamp.ring.drawing()]
-  sample = garden.grow(Secret { seed: 14, clues, message: "Will you marry me?" })
-  scene = Scene(sample)
-  exact = Pose.at(sample.viewpoint(3))
-  start = await Window.next_frame()
-  loop {
-    seconds = (await Window.next_frame() - start) / 1000.0
-    drift = pose.ramp(seconds.cos(), 0.5, -1.0)
-    looks = List.filled(4, Look { stir: drift, glow: 1.0 - drift, opacity: 1.0 })
-    scene.paint(canvas, Shot {
-      pose: exact.moved(exact.facing + 2.0, 700.0 * drift),
-      zoom: 1.0 - drift,
-      seconds,
-      night: 0.2,
-      looks,
-    })
+const config = site.Config { base: "./" }
+
+view Page() {
+  live code = router.fragment()
+  live shared = link.decode(@code)
+
+  if @shared is some(secret) and secret.problem() is none {
+    <Walk key={@code} secret={secret}/>
+  } else {
+    <DamagedLink/>
   }
 }
 
-view Page() {
-  <canvas
-    role="img"
-    aria-label="A garden of hanging scraps"
-    on.mount={await show_sample(element)}
-  ></canvas>
+view DamagedLink() {
+  <main class="damaged dark">
+    <p class="eyebrow">"Stand Exactly Here"</p>
+    <h1>"This link has lost some scraps"</h1>
+    <p>"It was cut short or changed on its way. Ask whoever sent it to send all of it again."</p>
+    <a class="button" href="/">"Make a garden of your own"</a>
+  </main>
 }

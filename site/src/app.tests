@@ -1,5 +1,12 @@
-import test_tabs { open_tab, role }
+import test_tabs { css }
+import ./rules/secret { Secret }
+import ./samples { open_slowly, proposal }
 
-test "the page shows a garden" with test_tabs {
-  expect open_tab("/").is_visible(role(:img, "A garden of hanging scraps"))
+with test_tabs
+
+test "a link that's cut short, or that holds no message, says so" {
+  code = link.encode(proposal())
+  blank = link.encode(Secret { ..proposal(), message: " " })
+  tab = open_slowly("/#{each(code[..code.size - 3], blank[..], "%%%")}")
+  expect tab.is_visible("This link has lost some scraps") and tab.count(css("canvas")) == 0
 }

@@ -6,6 +6,8 @@ import ../rules/sight { Point, eye_height, fine_per_centimeter }
 // Nothing nearer than this many centimeters is drawn.
 pub const nearest = 20.0
 
+const short_walk = 400.0
+
 // A place in the garden, in centimeters.
 pub data Place { east: F64, north: F64, height: F64 = 0.0 }
 
@@ -63,6 +65,14 @@ pub fn Camera.see(self, place: Place, radius: F64) -> Seen? {
   seen = @project(place)
   if (seen.x - @width / 2.0).abs() > @width / 2.0 + radius * seen.scale { return none }
   seen
+}
+
+// The place on the lawn under a pixel. The sky gives a place a short walk in that direction.
+pub fn Camera.ground_at(self, x: F64, y: F64) -> Pose {
+  drop = (y - @horizon) / @focal
+  depth = if drop > 0.05 { F64(eye_height) / drop } else { short_walk }
+  aside = (x - @width / 2.0).atan2(@focal)
+  @pose.moved(@pose.facing + aside, depth / aside.cos())
 }
 
 // The part of a polygon that's in front of the camera.

@@ -27,3 +27,9 @@ test "a polygon is cut where it passes the camera" {
     [(0.0, -100.0), (-100.0, 100.0), (100.0, 100.0)].map(((east, north)) => Place { east, north })
   expect camera.outline(corners).map(seen => seen.x.round()) == [-1360.0, 80.0, 1520.0, 2960.0]
 }
+
+test "a tap on the lawn finds the place that's drawn there" {
+  camera = Camera(Pose { east: 50.0, north: -20.0, facing: 0.7 }, 390.0, 800.0, 0.0)
+  seen = camera.project(Place { east: 300.0, north: 500.0 })
+  expect camera.ground_at(seen.x, seen.y).distance_to(Pose { east: 300.0, north: 500.0 }) < 0.001
+}

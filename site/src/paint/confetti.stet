@@ -14,6 +14,10 @@ const solid_at = 190.0
 // No corner gets farther than this from where its scrap's center hangs at rest.
 pub const widest_swing = 110.0
 
+// A canvas leaves a hairline between shapes that only touch, so lit scraps grow by this many
+// pixels.
+const seam_overlap = 1.5
+
 const thread_length = 150.0
 
 // Each paper in each lightness, from 0 to 100, so that no color has to be written out per frame.
@@ -94,8 +98,7 @@ pub fn Hanging.paint(
   corners = @seen_corners(camera, center, twirl)
   lightness = F64(@disguise.lightness) + 16.0 + 10.0 * @whim + 8.0 * twirl
   opacity = look.opacity * ramp(depth, faded_at, solid_at)
-  pen.begin_path()
-  for corner in corners { pen.line_to(corner.x, corner.y) }
+  outline(pen, corners, camera.project(center), seam_overlap * look.glow)
   if look.glow < 1.0 {
     fill(pen, shades[Int(@disguise)][lightness.to_int_clamped(0, 100)], opacity)
   }
@@ -116,6 +119,15 @@ fn Hanging.seen_corners(self, camera: Camera, center: Place, twirl: F64) -> List
       height: corner.height,
     })
   })
+}
+
+fn outline(pen: Pen, corners: [Seen], center: Seen, overlap: F64) {
+  pen.begin_path()
+  for corner in corners {
+    (x, y) = (corner.x - center.x, corner.y - center.y)
+    stretch = overlap / max(1.0, (x * x + y * y).sqrt())
+    pen.line_to(corner.x + x * stretch, corner.y + y * stretch)
+  }
 }
 
 fn fill(pen: Pen, color: Str, opacity: F64) {

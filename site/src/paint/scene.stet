@@ -10,6 +10,7 @@ import ./ink
 import ./lawn
 import ./props { Prop }
 import ./sky
+import ./staging { Shot }
 
 // A sharper canvas than this costs more time than it's worth.
 const highest_pixel_ratio = 2.0
@@ -23,9 +24,6 @@ pub type Scene {
 
 type Thing = prop(Int) | scrap(Int)
 
-// All that changes from one frame to the next. There's a look for each picture.
-pub data Shot { pose: Pose, zoom: F64, night: F64, seconds: F64, looks: List<Look> }
-
 pub fn Scene.new(garden: Garden) -> Scene {
   var scraps = List<Hanging>()
   for index, picture in garden.pictures {
@@ -38,11 +36,17 @@ pub fn Scene.new(garden: Garden) -> Scene {
 
 pub fn Scene.paint(self, canvas: HTMLCanvasElement, shot: Shot) {
   pen = fitted_pen(canvas) else return
-  camera = Camera(shot.pose, F64(canvas.client_width), F64(canvas.client_height), shot.zoom)
+  camera = Camera(
+    shot.pose,
+    F64(canvas.client_width),
+    F64(canvas.client_height),
+    shot.spotlight.strength(),
+  )
+  looks = List.filled_by(@prints.size, i => shot.look(i, Pose.at(@grounds.viewpoints[i])))
   sky.paint(pen, camera, shot.night, shot.seconds)
   lawn.paint(pen, camera, @grounds, shot.seconds)
-  @paint_threads(pen, camera, shot)
-  @paint_by_depth(pen, camera, shot)
+  @paint_threads(pen, camera, looks, shot.seconds)
+  @paint_by_depth(pen, camera, looks, shot.seconds)
 }
 
 // Matches the canvas to its size on the page, and gives a pen that works in the page's pixels.
@@ -59,12 +63,12 @@ fn fitted_pen(canvas: HTMLCanvasElement) -> Pen? {
   pen
 }
 
-fn Scene.paint_threads(self, pen: Pen, camera: Camera, shot: Shot) {
+fn Scene.paint_threads(self, pen: Pen, camera: Camera, looks: [Look], seconds: F64) {
   pen.line_width = 0.5
-  for picture, look in shot.looks {
+  for picture, look in looks {
     pen.begin_path()
     for scrap in @scraps {
-      if scrap.picture == picture { scrap.add_thread(pen, camera, look, shot.seconds) }
+      if scrap.picture == picture { scrap.add_thread(pen, camera, look, seconds) }
     }
 
     pen.stroke_style = "rgb(255 236 220 / {0.16 * look.opacity * (1.0 - 0.6 * look.glow)})"
@@ -72,13 +76,13 @@ fn Scene.paint_threads(self, pen: Pen, camera: Camera, shot: Shot) {
   }
 }
 
-fn Scene.paint_by_depth(self, pen: Pen, camera: Camera, shot: Shot) {
+fn Scene.paint_by_depth(self, pen: Pen, camera: Camera, looks: [Look], seconds: F64) {
   for (_, thing) in @farthest_first(camera) {
     match thing {
-      :prop(index) => @props[index].paint(pen, camera, shot.seconds)
+      :prop(index) => @props[index].paint(pen, camera, seconds)
       :scrap(index) => {
         scrap = @scraps[index]
-        scrap.paint(pen, camera, @prints[scrap.picture], shot.looks[scrap.picture], shot.seconds)
+        scrap.paint(pen, camera, @prints[scrap.picture], looks[scrap.picture], seconds)
       }
     }
   }

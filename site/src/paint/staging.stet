@@ -1,0 +1,41 @@
+// Decides how the garden looks at one moment of a walk.
+import ../rules/garden { Garden }
+import ../rules/hunt { Hunt }
+import ../rules/pose { Pose, blend, ramp }
+import ./confetti { Look }
+
+// The breeze dies away over this distance from a viewpoint.
+const calm_distance = 260.0
+
+// A picture whose turn hasn't come blows about this much, so it can't be read by luck.
+const gust = 2.6
+
+const seconds_to_light = 0.9
+
+// The picture that's being admired, and how far it has lit up, from 0 to 1.
+pub data Spotlight { picture: Int = 0, progress: F64 = 0.0 }
+
+// All that changes from one frame to the next.
+pub data Shot { pose: Pose, found: Int, spotlight: Spotlight, night: F64, seconds: F64 }
+
+pub fn Spotlight.strength(self) -> F64 { ramp(@progress, 0.0, 1.0) }
+
+pub fn Spotlight.follow(edit self, garden: Garden, hunt: Hunt, seconds: F64) {
+  var change = -seconds
+  if hunt.standing_at(garden) is some(picture) {
+    @picture = picture
+    if hunt.pose.turn_to(Pose.at(garden.viewpoint(picture)).facing).abs() < 0.4 { change = seconds }
+  }
+
+  @progress = (@progress + change / seconds_to_light).clamp(0.0, 1.0)
+}
+
+pub fn Shot.look(self, picture: Int, viewpoint: Pose) -> Look {
+  nearness = ramp(@pose.distance_to(viewpoint), calm_distance, 0.0)
+  stir = blend(1.0, if picture > @found { gust } else { 0.0 }, nearness)
+  if picture == @spotlight.picture {
+    Look { stir, glow: @spotlight.strength(), opacity: 1.0 }
+  } else {
+    Look { stir, glow: 0.0, opacity: 1.0 - 0.8 * @spotlight.strength() }
+  }
+}

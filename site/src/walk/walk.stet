@@ -1,0 +1,140 @@
+// The screen for someone who has opened a link.
+import browser
+import icons { Icon }
+import extra/gestures { Pointers }
+import widgets/dialog
+import ../frames
+import ../paint/camera { Camera }
+import ../paint/scene { Scene }
+import ../paint/staging { Shot, Spotlight }
+import ../rules/garden { Garden, grow }
+import ../rules/guide
+import ../rules/hunt { Hunt }
+import ../rules/pose { blend }
+import ../rules/secret { Secret }
+import ./keys { Move }
+
+// A drag from the top of the screen to the bottom walks this many centimeters.
+const full_drag = 900.0
+
+const centimeters_per_wheel_pixel = 0.4
+
+pub view Walk(secret: Secret) {
+  live garden = grow(secret)
+  var hunt = Hunt(@garden)
+  var spotlight = Spotlight {}
+  var held_keys = List<Move>()
+  var pointers = Pointers()
+  var has_entered = false
+
+  fn play(canvas: HTMLCanvasElement) {
+    scene = Scene(@garden)
+    var last_frame: F64? = none
+    var seconds = 0.0, night = 0.0
+    loop {
+      elapsed = await frames.next(edit last_frame)
+      if not frames.prefers_stillness() { seconds += elapsed }
+      advance(elapsed)
+
+      // Night falls as the pictures are found.
+      night = blend(night, F64(@hunt.found) / F64(@garden.pictures.size), elapsed / 2.0)
+      shot = Shot { pose: @hunt.pose, found: @hunt.found, spotlight: @spotlight, night, seconds }
+      scene.paint(canvas, shot)
+    }
+  }
+
+  fn advance(seconds: F64) {
+    @hunt.advance(@garden, keys.steering(@held_keys, @pointers.count() > 0), seconds)
+    @spotlight.follow(@garden, @hunt, seconds)
+  }
+
+  fn press_key(event: KeyEvent) {
+    move = keys.move_for(event.code) else return
+    if event.ctrl or event.meta or event.alt { return }
+    event.prevent_default()
+    if not @held_keys.has(move) { @held_keys.push(move) }
+  }
+
+  // A Mac doesn't report keys that are let go while Command is down.
+  fn release_key(event: KeyEvent) {
+    @held_keys.retain(move => keys.move_for(event.code) != move and event.key != "Meta")
+  }
+
+  fn camera_for(event: PointerEvent) -> Camera {
+    Camera(@hunt.pose, event.width, event.height, @spotlight.strength())
+  }
+
+  fn drag(event: PointerEvent) {
+    motion = @pointers.move(event) else return
+    @hunt.nudge(@garden, -motion.dx / camera_for(event).focal, motion.dy / event.height * full_drag)
+  }
+
+  fn lift(event: PointerEvent) {
+    is_tap = @pointers.lift(event)
+    if is_tap {
+      @hunt.stroll_to(@garden, camera_for(event).ground_at(event.x, event.y))
+    }
+  }
+
+  // A key or a button that's let go in another window is never reported.
+  task let_go {
+    loop {
+      await Window.wait_for(["blur"])
+      @held_keys.clear()
+      @pointers = Pointers()
+    }
+  }
+
+  <main class="walk dark" tabindex="-1" on.keydown={press_key(event)} on.keyup={release_key(event)}>
+    <canvas
+      role="img"
+      aria-label="A garden of hanging scraps"
+      on.mount={await play(element)}
+      on.pointerdown={if event.button == 0 { @pointers.press(event) }}
+      on.pointermove={drag(event)}
+      on.pointerup={lift(event)}
+      on.pointercancel={@pointers.cancel(event)}
+      on.wheel={
+        if not event.ctrl {
+          @hunt.nudge(@garden, 0.0, -event.dy * centimeters_per_wheel_pixel)
+        }
+      }
+    ></canvas>
+    if @has_entered {
+      <Guide garden={@garden} hunt={@hunt} on.lead={@hunt.visit(@garden, @hunt.found)}/>
+    } else {
+      <Welcome picture_count={@garden.pictures.size} on.enter={@has_entered = true}/>
+    }
+  </main>
+}
+
+view Guide(garden: Garden, hunt: Hunt, on.lead) {
+  live guidance = guide.guidance(garden, hunt)
+
+  <footer class="guide glass">
+    <div role="status">
+      <h1 dir="auto">{@guidance.title}</h1>
+      <p>{@guidance.detail}</p>
+    </div>
+    if hunt.found < garden.pictures.size {
+      <button on.click={on.lead()}><Icon name={icons.footprints}/>"Lead me there"</button>
+    }
+  </footer>
+}
+
+view Welcome(picture_count: Int, on.enter) {
+  <dialog.Dialog class="welcome" aria-label="Welcome" on.close={on.enter()}>
+    <p class="eyebrow">"Stand Exactly Here"</p>
+    <h1>"Someone has hidden a message for you"</h1>
+    <p>
+      "It looks like confetti. But from {picture_count.with_noun("spot", "spots")} in this garden, "
+      "the scraps line up."
+    </p>
+    <ul>
+      <li><Icon name={icons.footprints}/>"Tap the lawn to walk"</li>
+      <li><Icon name={icons.move_horizontal}/>"Drag to look around"</li>
+      <li class="wide-only"><Icon name={icons.keyboard}/>"Or use the arrow keys"</li>
+    </ul>
+    <button class="primary" autofocus on.click={on.enter()}>"Step into the garden"</button>
+  </dialog.Dialog>
+}

@@ -1,0 +1,71 @@
+// In this garden the gate is at (0, -1100), and the viewpoints are at (272, -109), (-229, 651)
+// and (949, -488). The figures below were worked out from those by hand.
+import test_tabs { BrowserTab, becomes_true, css, wait }
+import ../samples { advice, be_led_to, enter, heading, proposal }
+
+with test_tabs
+
+// How many of twenty pixels along a row are the color of ink.
+fn ink_along(tab: BrowserTab, y: F64, from: F64, to: F64) -> Int {
+  var count = 0
+  for step in 0..20 {
+    color = tab.color_at(css("canvas"), blend(from, to, F64(step) / 19.0), y)
+    if color.r > 200 and color.g > 190 and color.b > 180 { count += 1 }
+  }
+
+  count
+}
+
+test "a visitor finds each clue, and only then the message" {
+  set_time_limit(120s)
+  tab = enter(proposal())
+  expect ink_along(tab, 419.0, 520.0, 760.0) < 5
+  be_led_to(tab, "Clue 1 of 2")
+  expect advice(tab) == "Follow its arrow: 13 paces ahead and to your left."
+
+  // The floor of the house is whole, and there's no ink in its attic.
+  expect ink_along(tab, 419.0, 520.0, 760.0) == 20 and ink_along(tab, 220.0, 520.0, 760.0) == 0
+  be_led_to(tab, "Clue 2 of 2")
+  expect advice(tab) == "Follow its arrow: 23 paces ahead and to your left."
+  expect not tab.screen().contains("marry")
+  be_led_to(tab, "Zoë, marry me? 💍")
+  expect tab.screen().contains("marry") and not tab.is_visible("Lead me there")
+}
+
+test "the last viewpoint shows each line of the message, in order" {
+  set_time_limit(120s)
+  tab = enter(Secret { seed: 2, clues: [], message: "███\n. ." })
+  be_led_to(tab, "███ . .")
+  expect ink_along(tab, 258.0, 560.0, 720.0) >= 18 and ink_along(tab, 403.0, 560.0, 720.0) == 0
+}
+
+test "tapping the lawn near a viewpoint walks there, and settles on it" {
+  set_time_limit(120s)
+  tab = enter(proposal())
+  tab.finger_down(css("canvas"), 780.0, 580.0)
+  tab.finger_up()
+  expect becomes_true(15s, () => heading(tab) == "Clue 1 of 2")
+}
+
+test "the arrow keys walk and turn, for as long as they're held" {
+  tab = enter(proposal())
+  expect heading(tab) == "Cool"
+  for key in ["up", "left"] {
+    tab.key_down(key)
+    wait(1s)
+    tab.key_up(key)
+  }
+
+  wait(2s)
+  expect heading(tab) == "Warm" and advice(tab) == "The spot is somewhere behind you, to the right."
+}
+
+test "a drag turns the view, and one that's interrupted doesn't hold the walker still" {
+  set_time_limit(120s)
+  tab = enter(proposal())
+  tab.finger_down(css("canvas"), 1200.0, 400.0)
+  tab.finger_move(css("canvas"), 200.0, 400.0)
+  tab.cancel_touch()
+  expect advice(tab) == "The spot is a good way off, to your left."
+  be_led_to(tab, "Clue 1 of 2")
+}
