@@ -8,6 +8,7 @@ import ./camera { Camera }
 import ./confetti { Hanging, Look }
 import ./ink
 import ./lawn
+import ./lights
 import ./props { Prop }
 import ./sky
 import ./staging { Shot }
@@ -42,11 +43,29 @@ pub fn Scene.paint(self, canvas: HTMLCanvasElement, shot: Shot) {
     F64(canvas.client_height),
     shot.spotlight.strength(),
   )
-  looks = List.filled_by(@prints.size, i => shot.look(i, Pose.at(@grounds.viewpoints[i])))
+  looks = List.filled_by(@prints.size, i => shot.look(i, @viewpoint(i)))
   sky.paint(pen, camera, shot.night, shot.seconds)
   lawn.paint(pen, camera, @grounds, shot.seconds)
+  @paint_far_lights(pen, camera, shot)
   @paint_threads(pen, camera, looks, shot.seconds)
   @paint_by_depth(pen, camera, looks, shot.seconds)
+  if shot.found < @prints.size { @paint_way(pen, camera, shot) }
+}
+
+fn Scene.viewpoint(self, picture: Int) -> Pose { Pose.at(@grounds.viewpoints[picture]) }
+
+fn Scene.paint_far_lights(self, pen: Pen, camera: Camera, shot: Shot) {
+  lights.paint_lanterns(pen, camera, F64(@grounds.radius), shot.celebration)
+  lights.paint_backlight(pen, camera, @viewpoint(shot.spotlight.picture), shot.spotlight.strength())
+  for picture in 0..min(shot.found + 1, @prints.size) {
+    lights.paint_footprints(pen, camera, @viewpoint(picture))
+  }
+}
+
+fn Scene.paint_way(self, pen: Pen, camera: Camera, shot: Shot) {
+  from = if shot.found == 0 { Pose.on(@grounds.gate()) } else { @viewpoint(shot.found - 1) }
+  lights.paint_fireflies(pen, camera, from, @viewpoint(shot.found), shot.seconds)
+  lights.paint_sparks(pen, camera, @viewpoint(shot.found), shot.seconds)
 }
 
 // Matches the canvas to its size on the page, and gives a pen that works in the page's pixels.

@@ -11,16 +11,39 @@ const calm_distance = 260.0
 const gust = 2.6
 
 const seconds_to_light = 0.9
+const seconds_to_fill_sky = 15.0
 
 // The picture that's being admired, and how far it has lit up, from 0 to 1.
 pub data Spotlight { picture: Int = 0, progress: F64 = 0.0 }
 
-// All that changes from one frame to the next.
-pub data Shot { pose: Pose, found: Int, spotlight: Spotlight, night: F64, seconds: F64 }
+// All that changes from one frame to the next. `seconds` is the clock for whatever sways or
+// twinkles, and `celebration` is the seconds since the message was found.
+pub data Shot {
+  pose: Pose,
+  found: Int = 0,
+  spotlight: Spotlight = Spotlight {},
+  night: F64 = 0.0,
+  seconds: F64 = 0.0,
+  celebration: F64 = 0.0,
+}
+
+// `is_still` is for someone who has asked their device for less motion.
+pub fn Shot.follow(edit self, garden: Garden, hunt: Hunt, elapsed: F64, is_still: Bool) {
+  @pose = hunt.pose
+  @found = hunt.found
+  @spotlight.follow(garden, hunt, elapsed)
+
+  // Night falls as the pictures are found.
+  @night = blend(@night, F64(@found) / F64(garden.pictures.size), elapsed / 2.0)
+  if not is_still { @seconds += elapsed }
+  if @found == garden.pictures.size {
+    @celebration = if is_still { seconds_to_fill_sky } else { @celebration + elapsed }
+  }
+}
 
 pub fn Spotlight.strength(self) -> F64 { ramp(@progress, 0.0, 1.0) }
 
-pub fn Spotlight.follow(edit self, garden: Garden, hunt: Hunt, seconds: F64) {
+fn Spotlight.follow(edit self, garden: Garden, hunt: Hunt, seconds: F64) {
   var change = -seconds
   if hunt.standing_at(garden) is some(picture) {
     @picture = picture

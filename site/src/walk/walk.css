@@ -3,6 +3,9 @@
 canvas { display: block; width: 100%; height: 100%; touch-action: none; cursor: grab; }
 canvas:active { cursor: grabbing; }
 
+nav { position: absolute; top: 0.75rem; left: 0.75rem; display: flex; align-items: center; gap: 0.15rem; padding: 0.3rem; }
+nav button[aria-pressed] { background: none; color: var(--soft); }
+
 .guide {
   position: absolute;
   inset: auto 0.75rem max(1rem, env(safe-area-inset-bottom));

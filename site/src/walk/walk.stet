@@ -6,12 +6,12 @@ import widgets/dialog
 import ../frames
 import ../paint/camera { Camera }
 import ../paint/scene { Scene }
-import ../paint/staging { Shot, Spotlight }
+import ../paint/staging { Shot }
 import ../rules/garden { Garden, grow }
 import ../rules/guide
 import ../rules/hunt { Hunt }
-import ../rules/pose { blend }
 import ../rules/secret { Secret }
+import ./chime
 import ./keys { Move }
 
 // A drag from the top of the screen to the bottom walks this many centimeters.
@@ -22,7 +22,7 @@ const centimeters_per_wheel_pixel = 0.4
 pub view Walk(secret: Secret) {
   live garden = grow(secret)
   var hunt = Hunt(@garden)
-  var spotlight = Spotlight {}
+  var shot = Shot { pose: @hunt.pose }
   var held_keys = List<Move>()
   var pointers = Pointers()
   var has_entered = false
@@ -30,22 +30,16 @@ pub view Walk(secret: Secret) {
   fn play(canvas: HTMLCanvasElement) {
     scene = Scene(@garden)
     var last_frame: F64? = none
-    var seconds = 0.0, night = 0.0
     loop {
-      elapsed = await frames.next(edit last_frame)
-      if not frames.prefers_stillness() { seconds += elapsed }
-      advance(elapsed)
-
-      // Night falls as the pictures are found.
-      night = blend(night, F64(@hunt.found) / F64(@garden.pictures.size), elapsed / 2.0)
-      shot = Shot { pose: @hunt.pose, found: @hunt.found, spotlight: @spotlight, night, seconds }
-      scene.paint(canvas, shot)
+      advance(await frames.next(edit last_frame))
+      scene.paint(canvas, @shot)
     }
   }
 
   fn advance(seconds: F64) {
     @hunt.advance(@garden, keys.steering(@held_keys, @pointers.count() > 0), seconds)
-    @spotlight.follow(@garden, @hunt, seconds)
+    if @hunt.found > @shot.found { chime.ring(@shot.found, @hunt.goal(@garden) is none) }
+    @shot.follow(@garden, @hunt, seconds, frames.prefers_stillness())
   }
 
   fn press_key(event: KeyEvent) {
@@ -61,7 +55,7 @@ pub view Walk(secret: Secret) {
   }
 
   fn camera_for(event: PointerEvent) -> Camera {
-    Camera(@hunt.pose, event.width, event.height, @spotlight.strength())
+    Camera(@hunt.pose, event.width, event.height, @shot.spotlight.strength())
   }
 
   fn drag(event: PointerEvent) {
@@ -101,6 +95,16 @@ pub view Walk(secret: Secret) {
       }
     ></canvas>
     if @has_entered {
+      <nav class="glass">
+        <button
+          class="ghost icon"
+          aria-label="Chimes"
+          aria-pressed={chime.is_on}
+          on.click={chime.toggle()}
+        >
+          <Icon name={if chime.is_on { icons.volume_2 } else { icons.volume_x }}/>
+        </button>
+      </nav>
       <Guide garden={@garden} hunt={@hunt} on.lead={@hunt.visit(@garden, @hunt.found)}/>
     } else {
       <Welcome picture_count={@garden.pictures.size} on.enter={@has_entered = true}/>

@@ -1,6 +1,7 @@
 // In this garden the gate is at (0, -1100), and the viewpoints are at (272, -109), (-229, 651)
 // and (949, -488). The figures below were worked out from those by hand.
 import test_tabs { BrowserTab, becomes_true, css, wait }
+import ../rules/pose { blend }
 import ../samples { advice, be_led_to, enter, heading, proposal }
 
 with test_tabs
@@ -68,4 +69,11 @@ test "a drag turns the view, and one that's interrupted doesn't hold the walker 
   tab.cancel_touch()
   expect advice(tab) == "The spot is a good way off, to your left."
   be_led_to(tab, "Clue 1 of 2")
+}
+
+test "the chimes can be turned off" {
+  tab = enter(proposal())
+  expect tab.attribute("Chimes", "aria-pressed") == "true"
+  tab.click("Chimes")
+  expect tab.attribute("Chimes", "aria-pressed") == "false"
 }
