@@ -3,14 +3,16 @@ import browser
 import icons { Icon }
 import extra/gestures { Pointers }
 import widgets/dialog
+import ../doodle { Doodle }
 import ../frames
 import ../paint/camera { Camera }
 import ../paint/scene { Scene }
 import ../paint/staging { Shot }
+import ../plan { Plan }
 import ../rules/garden { Garden, grow }
 import ../rules/guide
 import ../rules/hunt { Hunt }
-import ../rules/secret { Secret }
+import ../rules/secret { Drawing, Secret }
 import ./chime
 import ./keys { Move }
 
@@ -95,7 +97,9 @@ pub view Walk(secret: Secret) {
       }
     ></canvas>
     if @has_entered {
-      <nav class="glass">
+      <Plan grounds={@garden.grounds} known={@hunt.found} visitor={@hunt.pose}/>
+      <nav class="glass" aria-label="What you’ve found">
+        <Finds clues={secret.clues} found={@hunt.found} on.choose={@hunt.visit(@garden, value)}/>
         <button
           class="ghost icon"
           aria-label="Chimes"
@@ -110,6 +114,26 @@ pub view Walk(secret: Secret) {
       <Welcome picture_count={@garden.pictures.size} on.enter={@has_entered = true}/>
     }
   </main>
+}
+
+view Finds(clues: [Drawing], found: Int, on.choose: Size) {
+  for picture in 0..=clues.size {
+    if picture >= found {
+      <span class="find unfound" role="img" aria-label="Not found yet">"?"</span>
+    } else if clues.get(picture) is some(clue) {
+      <button
+        class="find ghost"
+        aria-label="Go back to clue {picture + 1}"
+        on.click={on.choose(picture)}
+      >
+        <Doodle drawing={clue}/>
+      </button>
+    } else {
+      <button class="find ghost" aria-label="Go back to the message" on.click={on.choose(picture)}>
+        "★"
+      </button>
+    }
+  }
 }
 
 view Guide(garden: Garden, hunt: Hunt, on.lead) {

@@ -77,3 +77,19 @@ test "the chimes can be turned off" {
   tab.click("Chimes")
   expect tab.attribute("Chimes", "aria-pressed") == "false"
 }
+
+test "the map and the tray show only what's been found, and the tray leads back" {
+  set_time_limit(120s)
+  tab = enter(proposal())
+  expect tab.count(css(".stop")) == 0 and tab.count(css("nav .ink")) == 0
+  be_led_to(tab, "Clue 1 of 2")
+  expect tab.texts(css(".stop")) == ["1"] and tab.count(css("nav .ink")) == 4
+  expect tab.attribute(css(".stop"), "transform") == "translate(272 109)"
+
+  tab.scroll_by(css("canvas"), 0.0, 250.0)
+  wait(500ms)
+  expect tab.attribute(css(".visitor"), "transform") == "translate(272 209) rotate(0)"
+  tab.click("Go back to clue 1")
+  expect becomes_true(10s, () => heading(tab) == "Clue 1 of 2")
+  expect tab.texts(css(".stop")) == ["1"]
+}
