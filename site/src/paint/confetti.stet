@@ -16,7 +16,7 @@ pub const widest_swing = 110.0
 
 // A canvas leaves a hairline between shapes that only touch, so lit scraps grow by this many
 // pixels.
-const seam_overlap = 1.5
+const seam_overlap = 1.2
 
 const thread_length = 150.0
 
@@ -103,7 +103,13 @@ pub fn Hanging.paint(
     fill(pen, shades[Int(@disguise)][lightness.to_int_clamped(0, 100)], opacity)
   }
 
-  if look.glow > 0.0 { fill(pen, @true_color, opacity * look.glow) }
+  if look.glow > 0.0 {
+    fill(pen, @true_color, opacity * look.glow)
+
+    // The ink goes further still, to cover the soft edge of its own paper.
+    outline(pen, corners, camera.project(center), 3.0 * seam_overlap * look.glow)
+  }
+
   pen.global_alpha = opacity
   fill_with_print(pen, print, @print_corners, corners)
   pen.global_alpha = 1
