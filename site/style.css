@@ -34,3 +34,6 @@ h1 { font-style: italic; font-weight: 400; letter-spacing: 0; }
   border-radius: 1rem;
   background: rgb(19 16 44 / 0.78);
 }
+
+.heading { display: flex; align-items: baseline; justify-content: space-between; margin-bottom: 0.5rem; }
+.heading small:not(.danger) { color: var(--soft); }

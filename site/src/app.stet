@@ -1,6 +1,8 @@
 // A garden is all in the part of its link after the #, which a browser never sends to a server.
 import router
 import site
+import ./maker/draft
+import ./maker/maker { Maker }
 import ./rules/link
 import ./walk/walk { Walk }
 
@@ -10,8 +12,10 @@ view Page() {
   live code = router.fragment()
   live shared = link.decode(@code)
 
-  if @shared is some(secret) and secret.problem() is none {
-    <Walk key={@code} secret={secret}/>
+  if @code.is_empty() {
+    <Maker/>
+  } else if @shared is some(secret) and secret.problem() is none {
+    <Walk key={@code} secret={secret} is_own={@code == draft.code}/>
   } else {
     <DamagedLink/>
   }

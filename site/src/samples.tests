@@ -36,3 +36,11 @@ pub fn be_led_to(tab: BrowserTab, title: Str) {
   expect test_tabs.becomes_true(25s, () => heading(tab) == title)
   wait(1500ms)
 }
+
+// What the maker's link holds just now.
+pub fn shared_secret(tab: BrowserTab) -> Secret {
+  tab.click("Get the link")
+  address = tab.value("Link to your garden")
+  tab.click("Done")
+  link.decode(address.cut('#').1 else "") else panic("the link should be readable")
+}

@@ -48,12 +48,18 @@ pub fn Drawing.dot_count(self) -> Int { @strokes.sum(stroke => stroke.dots.size)
 // An emoji, or a letter with its accents, counts as one.
 pub fn character_count(text: Str) -> Int { unicode.graphemes(text).list().size }
 
-// Why no garden can be made from this, if there's a reason. Nothing is ever trimmed to fit.
-pub fn Secret.problem(self) -> Problem? {
-  excess = character_count(@message) - most_characters
-  if unicode.trim(@message).is_empty() { return :no_message }
+// A message is never trimmed to fit.
+pub fn message_problem(message: Str) -> Problem? {
+  excess = character_count(message) - most_characters
+  if unicode.trim(message).is_empty() { return :no_message }
   if excess > 0 { return :too_long(excess) }
-  if @message.bytes.count(byte => byte == '\n') >= most_lines { return :too_many_lines }
+  if message.bytes.count(byte => byte == '\n') >= most_lines { return :too_many_lines }
+  none
+}
+
+// Why this can't be sent, if there's a reason.
+pub fn Secret.problem(self) -> Problem? {
+  if message_problem(@message) is some(problem) { return problem }
   if @clues.size > most_clues { return :too_many_clues }
   if @clues.any(clue => max(clue.dot_count(), clue.strokes.size) > most_dots) {
     return :too_much_ink

@@ -6,6 +6,8 @@ canvas:active { cursor: grabbing; }
 nav { position: absolute; top: 0.75rem; left: 0.75rem; display: flex; align-items: center; gap: 0.15rem; padding: 0.3rem; }
 nav button[aria-pressed] { background: none; color: var(--soft); }
 
+.back { position: absolute; top: 4.5rem; left: 0.75rem; }
+
 .find { display: grid; place-items: center; width: min(2.5rem, 9vw); height: min(2.5rem, 9vw); min-height: 0; padding: 0.2rem; color: var(--gold); font-size: 1.2rem; }
 .find :global(svg) { width: 100%; height: 100%; }
 .unfound { scale: 0.75; border: 1px dashed; border-radius: 50%; color: var(--soft); }

@@ -21,7 +21,8 @@ const full_drag = 900.0
 
 const centimeters_per_wheel_pixel = 0.4
 
-pub view Walk(secret: Secret) {
+// `is_own` is true for a sender who is trying out their draft.
+pub view Walk(secret: Secret, is_own: Bool) {
   live garden = grow(secret)
   var hunt = Hunt(@garden)
   var shot = Shot { pose: @hunt.pose }
@@ -109,6 +110,9 @@ pub view Walk(secret: Secret) {
           <Icon name={if chime.is_on { icons.volume_2 } else { icons.volume_x }}/>
         </button>
       </nav>
+      if is_own {
+        <a class="back button glass" href="/"><Icon name={icons.pencil}/>"Back to editing"</a>
+      }
       <Guide garden={@garden} hunt={@hunt} on.lead={@hunt.visit(@garden, @hunt.found)}/>
     } else {
       <Welcome picture_count={@garden.pictures.size} on.enter={@has_entered = true}/>
@@ -146,6 +150,8 @@ view Guide(garden: Garden, hunt: Hunt, on.lead) {
     </div>
     if hunt.found < garden.pictures.size {
       <button on.click={on.lead()}><Icon name={icons.footprints}/>"Lead me there"</button>
+    } else {
+      <a class="button" href="/"><Icon name={icons.sprout}/>"Hide a message of your own"</a>
     }
   </footer>
 }

@@ -1,0 +1,32 @@
+.maker { display: grid; grid-template-columns: 25rem 1fr; height: 100dvh; }
+
+.panel {
+  display: flex;
+  flex-direction: column;
+  gap: 1.1rem;
+  padding: 1.25rem 1.5rem 0;
+  overflow-y: auto;
+}
+
+h1 { font-size: 2.1rem; line-height: 1.1; }
+header p { margin-top: 0.4rem; color: var(--soft); }
+
+textarea { width: 100%; min-height: 3rem; max-height: 12rem; font: italic 1.35rem / 1.3 var(--font-heading); resize: none; }
+
+.panel > footer {
+  position: sticky;
+  bottom: 0;
+  display: flex;
+  gap: 0.6rem;
+  margin-top: auto;
+  padding-block: 0.5rem 1rem;
+  background: var(--background);
+}
+.panel > footer > :not(dialog) { flex: 1; min-height: 2.75rem; }
+
+input { width: 100%; margin-top: 1rem; }
+
+@media (width < 50rem) {
+  .maker { grid-template-columns: minmax(0, 1fr); height: auto; }
+  .panel { width: min(100%, 28rem); margin-inline: auto; padding-inline: 1rem; overflow: visible; }
+}

@@ -1,0 +1,100 @@
+// The screen for someone who has a question to pop.
+import browser
+import icons { Icon }
+import widgets/dialog
+import widgets/toasts
+import ../rules/secret { character_count, most_characters }
+import ./draft
+import ./preview { Preview }
+
+pub view Maker() {
+  <main class="maker dark">
+    <div class="panel">
+      <header>
+        <h1>"Stand Exactly Here"</h1>
+        <p>
+          "Hide a message in a garden of confetti. It can only be read from one spot, and your clues lead there."
+        </p>
+      </header>
+      <Message/>
+      <Sending/>
+    </div>
+    <Preview secret={draft.secret} picture={draft.secret.clues.size}>
+      <button on.click={draft.replant()}><Icon name={icons.shuffle}/>"Replant"</button>
+    </Preview>
+    <toasts.ToastList/>
+  </main>
+}
+
+view Message() {
+  live count = character_count(draft.secret.message)
+
+  <section>
+    <div class="heading">
+      <label class="eyebrow" for="message">"Your message"</label>
+      <small class="count" class.danger={@count > most_characters}>
+        "{@count} / {most_characters}"
+      </small>
+    </div>
+    <textarea
+      id="message"
+      dir="auto"
+      rows="2"
+      placeholder="What do you want to ask?"
+      value={draft.secret.message}
+      on.input={draft.set_message(value)}
+    ></textarea>
+  </section>
+}
+
+view Sending() {
+  var is_sharing = false
+
+  <footer>
+    if draft.secret.problem() is some(problem) {
+      <p class="alert warning" role="alert">{problem.advice()}</p>
+    } else {
+      <a class="button" href="#{draft.code}" on.click={draft.save()}>
+        <Icon name={icons.footprints}/>"Try the walk"
+      </a>
+      <button
+        class="primary"
+        on.click={
+          draft.save()
+          @is_sharing = true
+        }
+      >
+        <Icon name={icons.link}/>"Get the link"
+      </button>
+      if @is_sharing { <Share on.close={@is_sharing = false}/> }
+    }
+  </footer>
+}
+
+view Share(on.close) {
+  var home = window.location.origin + window.location.pathname
+  live address = "{@home}#{draft.code}"
+
+  fn copy_link() {
+    if await Clipboard.write(@address) {
+      toasts.show("Copied. Good luck!", kind: :success)
+    } else {
+      toasts.show(
+        "This browser wouldn’t copy it. Select the link and copy it yourself.",
+        kind: :error,
+      )
+    }
+  }
+
+  <dialog.Dialog aria-label="Your link" on.close={on.close()}>
+    <h2>"Your garden is ready"</h2>
+    <p>
+      "The whole garden is in this link, and nothing is uploaded. If you change anything later, send a new one."
+    </p>
+    <input aria-label="Link to your garden" readonly value={@address}/>
+    <footer>
+      <button on.click={on.close()}>"Done"</button>
+      <button class="primary" autofocus on.click={await copy_link()}>"Copy the link"</button>
+    </footer>
+  </dialog.Dialog>
+}

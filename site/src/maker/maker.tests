@@ -1,0 +1,76 @@
+import test_tabs { BrowserTab, css, role, wait }
+import ../rules/garden
+import ../samples { open_slowly, shared_secret }
+
+with test_tabs
+
+test "the copied link opens the same garden in another browser" {
+  set_time_limit(120s)
+  tab = open_slowly("/")
+  tab.type("Your message", "Prom? 💃")
+  expect tab.texts(css(".count")) == ["7 / 80"]
+  first_stop = tab.attribute(css(".stop", text: "1"), "transform")
+  tab.click("Get the link")
+  tab.click("Copy the link")
+  expect tab.copied() == tab.value("Link to your garden")
+
+  code = tab.value("Link to your garden").cut('#').1 else ""
+  phone = open_slowly("/#{code}", browser: "phone")
+  phone.click("Step into the garden")
+  expect not phone.is_visible("Back to editing")
+  samples.be_led_to(phone, "Clue 1 of 3")
+  expect phone.attribute(css(".stop"), "transform") == first_stop
+}
+
+test "a message that's blank or too long can't be sent, and isn't cut" {
+  set_time_limit(120s)
+  tab = open_slowly("/")
+  tab.type("Your message", "")
+  expect tab.texts(css(".alert")) == ["Write a message to hide."]
+  tab.paste("Your message", "x".repeat(82))
+  expect tab.texts(css(".alert")) == ["The message is 2 characters too long."]
+  expect tab.value("Your message").size == 82 and not tab.is_visible("Get the link")
+  tab.type("Your message", " Hi ")
+  expect shared_secret(tab).message == " Hi "
+}
+
+test "a draft outlasts a trial walk and a reload" {
+  set_time_limit(120s)
+  tab = open_slowly("/")
+  tab.type("Your message", "Tea?")
+  before = shared_secret(tab)
+  tab.click("Try the walk")
+  tab.reload()
+  tab.click("Step into the garden")
+  tab.click("Back to editing")
+  expect tab.value("Your message") == "Tea?" and shared_secret(tab) == before
+}
+
+test "two tabs take turns at one draft, and lose neither's change" {
+  set_time_limit(120s)
+  (first, second) = (open_slowly("/"), open_slowly("/"))
+  first.type("Your message", "Tea?")
+  before = shared_secret(first)
+  second.click("Replant")
+  after = shared_secret(first)
+  expect after.message == "Tea?" and after.clues == before.clues and after.seed != before.seed
+}
+
+test "a garden can be made when the browser's storage is full" {
+  set_time_limit(120s)
+  tab = open_slowly("/")
+  tab.set_storage_full(true)
+  tab.type("Your message", "Tea?")
+  expect shared_secret(tab).message == "Tea?"
+}
+
+test "the preview opens on confetti, gathers it, and counts the scraps" {
+  set_time_limit(120s)
+  tab = open_slowly("/")
+  expect tab.is_visible("The message, from off its spot")
+  wait(5s)
+  expect tab.is_visible("The message, from its spot")
+  expect tab.texts(css(".stop")) == ["1", "2", "3", "★"]
+  scraps = garden.grow(shared_secret(tab)).pictures.flat_map(picture => picture.scraps)
+  expect tab.is_visible("{scraps.size.with_commas()} scraps hang in this garden")
+}
