@@ -11,6 +11,10 @@
   --foreground: #fff6e8;
   --card: #1e1a40;
   --popover: #1e1a40;
+  --secondary: #322b63;
+  --accent: #3d3577;
+  --muted: #322b63;
+  --muted-foreground: var(--soft);
   --border: #37315f;
   --primary: var(--gold);
   --primary-text: var(--gold);
@@ -32,7 +36,7 @@ h1 { font-style: italic; font-weight: 400; letter-spacing: 0; }
 .glass {
   border: 1px solid rgb(255 255 255 / 0.12);
   border-radius: 1rem;
-  background: rgb(19 16 44 / 0.78);
+  background: rgb(19 16 44 / 0.88);
 }
 
 .heading { display: flex; align-items: baseline; justify-content: space-between; margin-bottom: 0.5rem; }

@@ -6,7 +6,7 @@
   pointer-events: none;
 }
 
-.lawn { fill: rgb(19 16 44 / 0.78); stroke: rgb(255 255 255 / 0.2); stroke-width: 20; }
+.lawn { fill: rgb(19 16 44 / 0.88); stroke: rgb(255 255 255 / 0.2); stroke-width: 20; }
 .feature-pond { fill: #4a4a94; }
 .feature-tree { fill: #24504f; }
 .feature-flower_bed { fill: #573458; }

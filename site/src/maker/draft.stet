@@ -1,13 +1,33 @@
 // The garden that's being made, which is kept in the browser from one visit to the next.
 import storage
+import extra/sortable
+import extra/undo { History }
+import ../rules/board { Board }
 import ../rules/link
-import ../rules/secret { Secret }
+import ../rules/pencil
+import ../rules/secret { Drawing, Secret, Stroke, most_dots }
 import ../rules/stamps { Stamp }
+
+data Draft { seed: u16, board: Board, message: Text }
 
 live saved = storage.slot("draft", "", on.outside_change: load())
 
-pub var secret = link.decode(@saved.value) else example()
+var draft = Draft(link.decode(@saved.value) else example())
+pub var history = History<Board>.new()
+
+pub live board = @draft.board
+
+pub live secret = Secret {
+  seed: @draft.seed,
+  clues: @draft.board.clues.map(clue => clue.drawing),
+  message: @draft.message,
+}
+
 pub live code = link.encode(@secret)
+
+fn Draft.new(secret: Secret) -> Draft {
+  Draft { seed: secret.seed, board: Board(secret.clues), message: secret.message }
+}
 
 fn example() -> Secret {
   clues = [Stamp.cup, Stamp.boat, Stamp.ring].map(stamp => stamp.drawing())
@@ -16,18 +36,61 @@ fn example() -> Secret {
 
 fn any_seed() -> u16 { u16(Random.below(65_536)) }
 
+// The history is cleared, or Undo would erase the other tab's work.
 fn load() {
-  if link.decode(@saved.value) is some(newer) { @secret = newer }
+  @draft = Draft(link.decode(@saved.value) else return)
+  @history.clear()
 }
 
 pub fn save() { @saved.set(@code) }
 
 pub fn set_message(message: Str) {
-  @secret.message = message
+  @draft.message = message
   save()
 }
 
 pub fn replant() {
-  @secret.seed = any_seed()
+  @draft.seed = any_seed()
   save()
+}
+
+fn change_board(change: fn(edit Board)) {
+  var changed = @draft.board
+  change(edit changed)
+  if changed == @draft.board { return }
+  @history.record(@draft.board)
+  @draft.board = changed
+  save()
+}
+
+pub fn choose_clue(id: Int) { @draft.board.chosen_id = id }
+
+pub fn add_clue() { change_board(it => it.add()) }
+
+pub fn remove_clue() { change_board(it => it.remove()) }
+
+pub fn move_clue(move: sortable.Move<Int>) {
+  change_board(it => move.apply(edit it.clues, clue => clue.id))
+}
+
+pub fn redraw(drawing: Drawing) { change_board(it => it.redraw(drawing)) }
+
+// Returns false if the clue ran out of ink, and so kept only the start of the stroke.
+pub fn add_stroke(stroke: Stroke) -> Bool {
+  clue = @draft.board.chosen() else return true
+  dots = pencil.simplified(stroke.dots)
+  room = min(dots.size, most_dots - clue.drawing.dot_count())
+  if room > 0 {
+    redraw(Drawing { strokes: clue.drawing.strokes + [Stroke { ..stroke, dots: dots[..room] }] })
+  }
+
+  room == dots.size
+}
+
+pub fn step_back() {
+  if @history.undo(edit @draft.board) { save() }
+}
+
+pub fn step_forward() {
+  if @history.redo(edit @draft.board) { save() }
 }

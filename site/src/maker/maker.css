@@ -3,13 +3,13 @@
 .panel {
   display: flex;
   flex-direction: column;
-  gap: 1.1rem;
+  gap: 0.9rem;
   padding: 1.25rem 1.5rem 0;
   overflow-y: auto;
 }
 
 h1 { font-size: 2.1rem; line-height: 1.1; }
-header p { margin-top: 0.4rem; color: var(--soft); }
+header p { margin-top: 0; color: var(--soft); }
 
 textarea { width: 100%; min-height: 3rem; max-height: 12rem; font: italic 1.35rem / 1.3 var(--font-heading); resize: none; }
 

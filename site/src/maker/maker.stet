@@ -3,11 +3,17 @@ import browser
 import icons { Icon }
 import widgets/dialog
 import widgets/toasts
+import widgets/tooltips
 import ../rules/secret { character_count, most_characters }
+import ./clues { Clues }
 import ./draft
 import ./preview { Preview }
 
 pub view Maker() {
+  // The preview shows whichever was touched last: the message, or the chosen clue.
+  var is_on_clues = false
+  live clue_shown = if @is_on_clues { draft.board.position() } else { none }
+
   <main class="maker dark">
     <div class="panel">
       <header>
@@ -16,20 +22,22 @@ pub view Maker() {
           "Hide a message in a garden of confetti. It can only be read from one spot, and your clues lead there."
         </p>
       </header>
-      <Message/>
+      <Message on.focusin={@is_on_clues = false} on.input={@is_on_clues = false}/>
+      <Clues on.focusin={@is_on_clues = true} on.pointerdown={@is_on_clues = true}/>
       <Sending/>
     </div>
-    <Preview secret={draft.secret} picture={draft.secret.clues.size}>
+    <Preview secret={draft.secret} picture={@clue_shown else draft.secret.clues.size}>
       <button on.click={draft.replant()}><Icon name={icons.shuffle}/>"Replant"</button>
     </Preview>
     <toasts.ToastList/>
+    <tooltips.Tooltips/>
   </main>
 }
 
-view Message() {
+view Message(...section) {
   live count = character_count(draft.secret.message)
 
-  <section>
+  <section ...>
     <div class="heading">
       <label class="eyebrow" for="message">"Your message"</label>
       <small class="count" class.danger={@count > most_characters}>

@@ -1,4 +1,4 @@
-import test_tabs { BrowserTab, css, role, wait }
+import test_tabs { css, wait }
 import ../rules/garden
 import ../samples { open_slowly, shared_secret }
 
@@ -67,7 +67,7 @@ test "a garden can be made when the browser's storage is full" {
 test "the preview opens on confetti, gathers it, and counts the scraps" {
   set_time_limit(120s)
   tab = open_slowly("/")
-  expect tab.is_visible("The message, from off its spot")
+  expect tab.is_visible("The message, off its spot")
   wait(5s)
   expect tab.is_visible("The message, from its spot")
   expect tab.texts(css(".stop")) == ["1", "2", "3", "★"]

@@ -54,7 +54,7 @@ pub view Preview(secret: Secret, picture: Int, children: view()) {
           if @pose.spot() == @garden.viewpoint(picture).spot {
             ", from its spot"
           } else {
-            ", from off its spot"
+            ", off its spot"
           }
         </strong>
         <small class="wide-only">"{@scrap_count.with_commas()} scraps hang in this garden"</small>

@@ -1,0 +1,123 @@
+// The row of clues, and the tools for drawing the chosen one.
+import icons { Icon }
+import extra/sortable { Sortable }
+import widgets/toasts
+import ../doodle { Doodle }
+import ../rules/board { Clue }
+import ../rules/secret { Drawing, Paper, Stroke, most_clues }
+import ../rules/stamps { Stamp }
+import ./draft
+import ./pad { Pad }
+
+pub view Clues(...section) {
+  var paper = Paper.rose
+
+  <section aria-label="Clues" ...>
+    <div class="heading">
+      <span class="eyebrow">"Clues on the way"</span>
+      <button
+        class="small"
+        disabled={draft.board.clues.size >= most_clues}
+        on.click={draft.add_clue()}
+      >
+        <Icon name={icons.plus}/>
+        "Add a clue"
+      </button>
+    </div>
+    <Sortable
+      class="clues"
+      items={draft.board.clues}
+      id={clue => clue.id}
+      name={clue => name_of(clue)}
+      label="Clues, in order"
+      flow={:across}
+      on.move={draft.move_clue(value)}
+    >
+      view row(clue) {
+        <button
+          class="plain clue"
+          aria-label={name_of(clue)}
+          aria-pressed={clue.id == draft.board.chosen_id}
+          on.click={draft.choose_clue(clue.id)}
+        >
+          <Doodle drawing={clue.drawing}/>
+        </button>
+      }
+    </Sortable>
+    <div class="easel">
+      <Papers chosen={edit @paper}/>
+      if draft.board.chosen() is some(clue) {
+        <Pad key={clue.id} drawing={clue.drawing} paper={@paper} on.stroke={add_stroke(value)}/>
+      } else {
+        <p class="empty">"With no clues, the walk goes straight to your message."</p>
+      }
+      <Tools/>
+    </div>
+    <Stamps/>
+  </section>
+}
+
+fn name_of(clue: Clue) -> Text {
+  "Clue {1 + (draft.board.clues.find_where(other => other.id == clue.id) else 0)}"
+}
+
+fn add_stroke(stroke: Stroke) {
+  if not draft.add_stroke(stroke) {
+    toasts.show("This clue is out of ink. Undo a line to get some back.", kind: :warning)
+  }
+}
+
+view Papers(edit chosen: Paper) {
+  <div class="tools" role="group" aria-label="Paper color">
+    for paper in Paper.all {
+      <button
+        class="plain swatch"
+        style.--hue="{paper.hue}"
+        style.--lightness="{paper.lightness + 6}%"
+        aria-label={paper.label}
+        aria-pressed={paper == @chosen}
+        on.click={@chosen = paper}
+      ></button>
+    }
+  </div>
+}
+
+view Tools() {
+  live has_none = draft.board.clues.is_empty()
+
+  <div class="tools">
+    <Tool label="Undo" disabled={not draft.history.can_undo()} on.click={draft.step_back()}>
+      <Icon name={icons.undo_2}/>
+    </Tool>
+    <Tool label="Redo" disabled={not draft.history.can_redo()} on.click={draft.step_forward()}>
+      <Icon name={icons.redo_2}/>
+    </Tool>
+    <Tool label="Clear the pad" disabled={@has_none} on.click={draft.redraw(Drawing {})}>
+      <Icon name={icons.eraser}/>
+    </Tool>
+    <Tool label="Remove this clue" disabled={@has_none} on.click={draft.remove_clue()}>
+      <Icon name={icons.trash}/>
+    </Tool>
+  </div>
+}
+
+view Tool(label: Str, children: view(), ...button) {
+  <button class="ghost icon" aria-label={label} data-tip={label} ...>children()</button>
+}
+
+view Stamps() {
+  <div class="stamps" role="group" aria-label="Ready-made clues">
+    <small>"Draw on the pad, or swap in one of these"</small>
+    for stamp in Stamp.all {
+      <button
+        class="plain"
+        aria-label={stamp.label}
+        data-tip={stamp.label}
+        disabled={draft.board.clues.is_empty()}
+        on.click={draft.redraw(stamp.drawing())}
+      >
+        <Doodle drawing={stamp.drawing()}/>
+      </button>
+    }
+  </div>
+}
