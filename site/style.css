@@ -17,6 +17,7 @@
   --muted-foreground: var(--soft);
   --border: #37315f;
   --primary: var(--gold);
+  --primary-hover: #ffdfad;
   --primary-text: var(--gold);
   --primary-foreground: #2a1a10;
   --ring: var(--gold);

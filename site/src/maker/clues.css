@@ -5,7 +5,6 @@
 .clues { display: grid; grid-template-columns: repeat(5, minmax(0, 1fr)); gap: 0.6rem; }
 .clues :global(li) { flex-direction: column-reverse; align-items: stretch; gap: 0; padding: 0; border: 0; background: none; }
 .clues :global(li > button:first-child) { width: 100%; height: 1.5rem; min-height: 0; margin: 0; }
-.clues :global(li > button:first-child svg) { rotate: 90deg; }
 
 .clue { width: 100%; background: #231e4e; }
 .clue[aria-pressed="true"] { box-shadow: 0 0 0 2px var(--gold); }

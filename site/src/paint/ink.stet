@@ -48,5 +48,12 @@ fn print_line(pen: OffscreenCanvasRenderingContext2D, line: Line) {
   pen.text_align = :center
   pen.text_baseline = :middle
   pen.fill_style = ink_color
-  pen.fill_text(line.text.trim_end(), x, y, max_width: F64(line.width) * pixels_per_unit)
+
+  // These marks let the line's own first letter decide which way it runs.
+  text = "\u{2068}{line.text.trim_end()}\u{2069}"
+
+  // A shadow, built up in layers, keeps a red heart from vanishing into red paper.
+  pen.shadow_color = "#4a0626"
+  pen.shadow_blur = F64(line.size) * 0.12
+  for _ in 0..3 { pen.fill_text(text, x, y, max_width: F64(line.width) * pixels_per_unit) }
 }
