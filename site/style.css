@@ -15,6 +15,8 @@
   --accent: #3d3577;
   --muted: #322b63;
   --muted-foreground: var(--soft);
+  --sidebar: #1e1a40;
+  --destructive: #ffa8a0;
   --border: #37315f;
   --primary: var(--gold);
   --primary-hover: #ffdfad;

@@ -33,6 +33,7 @@ pub data Look { stir: F64, glow: F64, opacity: F64 }
 pub data Hanging {
   picture: Int,
   center: Place,
+  hung_depth: F64,
   corners: List<Place>,
   print_corners: List<(F64, F64)>,
   disguise: Paper,
@@ -48,6 +49,7 @@ pub fn Hanging.new(garden: Garden, picture: Int, scrap: Scrap) -> Hanging {
   Hanging {
     picture,
     center,
+    hung_depth: F64(scrap.corners[0].depth),
     corners,
     print_corners,
     disguise: if scrap.whim % 4 == 0 {
@@ -110,8 +112,13 @@ pub fn Hanging.paint(
     outline(pen, corners, camera.project(center), 3.0 * seam_overlap * look.glow)
   }
 
-  pen.global_alpha = opacity
-  fill_with_print(pen, print, @print_corners, corners)
+  // Ink takes the longest to paint, so it fades from scraps that look too small to show it.
+  ink_opacity = opacity * ramp(@hung_depth / depth, 0.5, 0.7)
+  if ink_opacity > 0.0 {
+    pen.global_alpha = ink_opacity
+    fill_with_print(pen, print, @print_corners, corners)
+  }
+
   pen.global_alpha = 1
 }
 

@@ -55,5 +55,7 @@ fn print_line(pen: OffscreenCanvasRenderingContext2D, line: Line) {
   // A shadow, built up in layers, keeps a red heart from vanishing into red paper.
   pen.shadow_color = "#4a0626"
   pen.shadow_blur = F64(line.size) * 0.12
-  for _ in 0..3 { pen.fill_text(text, x, y, max_width: F64(line.width) * pixels_per_unit) }
+  for _ in 0..3 {
+    pen.fill_text(text, x, y, max_width: F64(line.width) * pixels_per_unit)
+  }
 }

@@ -7,14 +7,14 @@ import ./brush { Pen, around, disc, halo, lamplight, scatter }
 import ./camera { Camera, Place }
 import ./lawn { middle }
 
-// `half_width` is how far a shape extends to either side.
-pub table Shape | half_width: F64 {
-  tree          | 170.0
-  lamp          | 110.0
-  flower        | 15.0
-  tuft          | 10.0
-  bush          | 90.0
-  cypress       | 90.0
+// `half_width` is how far a shape extends to either side. Beyond `range`, it isn't worth painting.
+pub table Shape | half_width: F64 | range: F64 {
+  tree          | 170.0           | 9000.0
+  lamp          | 110.0           | 9000.0
+  flower        | 15.0            | 2600.0
+  tuft          | 10.0            | 1200.0
+  bush          | 90.0            | 9000.0
+  cypress       | 90.0            | 9000.0
 }
 
 pub data Prop { shape: Shape, place: Place, whim: Int }
@@ -65,10 +65,10 @@ fn props_of(feature: Feature, whim: Int) -> List<Prop> {
 
 // Shapes are drawn in centimeters, from where they meet the ground.
 pub fn Prop.paint(self, pen: Pen, camera: Camera, seconds: F64) {
-  seen = camera.project(@place)
+  (seen, depth) = (camera.project(@place), camera.depth_of(@place))
   pen.save()
   pen.transform(seen.scale, 0, 0, -seen.scale, seen.x, seen.y)
-  if @shape != :bush { pen.global_alpha = ramp(camera.depth_of(@place), 20.0, 90.0) }
+  pen.global_alpha = ramp(depth, 20.0, 90.0) * ramp(depth, @shape.range, 0.75 * @shape.range)
   match @shape {
     :tree => paint_tree(pen, @whim)
     :lamp => paint_lamp(pen)

@@ -110,6 +110,7 @@ fn Scene.paint_by_depth(self, pen: Pen, camera: Camera, looks: [Look], seconds: 
 fn Scene.farthest_first(self, camera: Camera) -> List<(F64, Thing)> {
   var things = List<(F64, Thing)>()
   for index, prop in @props {
+    if camera.depth_of(prop.place) > prop.shape.range { continue }
     seen = camera.see(prop.place, prop.shape.half_width) else continue
     things.push((seen.scale, :prop(index)))
   }

@@ -151,7 +151,7 @@ view Guide(garden: Garden, hunt: Hunt, on.lead) {
     if hunt.found < garden.pictures.size {
       <button on.click={on.lead()}><Icon name={icons.footprints}/>"Lead me there"</button>
     } else {
-      <a class="button" href="/"><Icon name={icons.sprout}/>"Hide a message of your own"</a>
+      <a class="button ghost" href="/"><Icon name={icons.sprout}/>"Hide a message of your own"</a>
     }
   </footer>
 }
