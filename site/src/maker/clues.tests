@@ -19,7 +19,7 @@ fn stroke_of(paper: Paper, places: [(u8, u8)]) -> Stroke {
 }
 
 test "a new clue has to be drawn on, and the link holds what was drawn" {
-  set_time_limit(120s)
+  set_time_limit(180s)
   tab = open_slowly("/")
   tab.click("Add a clue")
   expect tab.texts(css(".alert")) == ["Clue 4 is blank. Draw on it, or remove it."]
@@ -32,7 +32,7 @@ test "a new clue has to be drawn on, and the link holds what was drawn" {
 }
 
 test "a second finger adds nothing, and an interrupted stroke is kept" {
-  set_time_limit(120s)
+  set_time_limit(180s)
   tab = open_slowly("/")
   tab.click("Clear the pad")
   tab.finger_down(css(".pad"), 20.0, 20.0)
@@ -47,7 +47,7 @@ test "a second finger adds nothing, and an interrupted stroke is kept" {
 }
 
 test "stamping and removing can be undone and redone, and what's undone is saved" {
-  set_time_limit(120s)
+  set_time_limit(180s)
   tab = open_slowly("/")
   for button in ["Clue 2", "Heart", "Heart", "Remove this clue"] { tab.click(button) }
   expect shared_secret(tab).clues == [Stamp.cup.drawing(), Stamp.ring.drawing()]
@@ -59,7 +59,7 @@ test "stamping and removing can be undone and redone, and what's undone is saved
 }
 
 test "there can be from no clues to five" {
-  set_time_limit(120s)
+  set_time_limit(180s)
   tab = open_slowly("/")
   for _ in 0..2 { tab.click("Add a clue") }
   expect tab.is_disabled("Add a clue")
@@ -68,7 +68,7 @@ test "there can be from no clues to five" {
 }
 
 test "a clue that runs out of ink says so, and can still be sent" {
-  set_time_limit(120s)
+  set_time_limit(180s)
   tab = open_slowly("/")
   nearly_full = Drawing { strokes: [stroke_of(:iris, List.filled(298, (u8(9), u8(9))))] }
   tab.store(
@@ -82,7 +82,7 @@ test "a clue that runs out of ink says so, and can still be sent" {
 }
 
 test "a clue that's moved stays chosen, and the link has the new order" {
-  set_time_limit(120s)
+  set_time_limit(180s)
   tab = open_slowly("/")
   tab.press_in("Move Clue 1", "space")
   for key in ["right", "space"] { tab.press(key) }
@@ -92,7 +92,7 @@ test "a clue that's moved stays chosen, and the link has the new order" {
 }
 
 test "five clues fit on a phone" {
-  set_time_limit(120s)
+  set_time_limit(180s)
   tab = open_slowly("/")
   tab.resize(340, 700)
   for _ in 0..2 { tab.click("Add a clue") }

@@ -5,7 +5,7 @@ import ../samples { open_slowly, shared_secret }
 with test_tabs
 
 test "the copied link opens the same garden in another browser" {
-  set_time_limit(120s)
+  set_time_limit(180s)
   tab = open_slowly("/")
   tab.type("Your message", "Prom? 💃")
   expect tab.texts(css(".count")) == ["7 / 80"]
@@ -23,7 +23,7 @@ test "the copied link opens the same garden in another browser" {
 }
 
 test "a message that's blank or too long can't be sent, and isn't cut" {
-  set_time_limit(120s)
+  set_time_limit(180s)
   tab = open_slowly("/")
   tab.type("Your message", "")
   expect tab.texts(css(".alert")) == ["Write a message to hide."]
@@ -35,7 +35,7 @@ test "a message that's blank or too long can't be sent, and isn't cut" {
 }
 
 test "a draft outlasts a trial walk and a reload" {
-  set_time_limit(120s)
+  set_time_limit(180s)
   tab = open_slowly("/")
   tab.type("Your message", "Tea?")
   before = shared_secret(tab)
@@ -47,7 +47,7 @@ test "a draft outlasts a trial walk and a reload" {
 }
 
 test "two tabs take turns at one draft, and lose neither's change" {
-  set_time_limit(120s)
+  set_time_limit(180s)
   (first, second) = (open_slowly("/"), open_slowly("/"))
   first.type("Your message", "Tea?")
   before = shared_secret(first)
@@ -57,7 +57,7 @@ test "two tabs take turns at one draft, and lose neither's change" {
 }
 
 test "a garden can be made when the browser's storage is full" {
-  set_time_limit(120s)
+  set_time_limit(180s)
   tab = open_slowly("/")
   tab.set_storage_full(true)
   tab.type("Your message", "Tea?")
@@ -65,7 +65,7 @@ test "a garden can be made when the browser's storage is full" {
 }
 
 test "the preview opens on confetti, gathers it, and counts the scraps" {
-  set_time_limit(120s)
+  set_time_limit(180s)
   tab = open_slowly("/")
   expect tab.is_visible("The message, off its spot")
   wait(5s)

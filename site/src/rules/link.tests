@@ -1,3 +1,4 @@
+import ./garden
 import ./stamps { Stamp }
 
 fn sample() -> Secret {
@@ -28,4 +29,23 @@ test "a code with a wrong letter is refused" {
 test "a code that was made by hand can't cause a panic" (clues: [u8], message: [u8]) {
   body = concat([[version, 0, 0], clues, [stroke_end, clue_end, clues_end], message])
   _ = decode(codec.base64_url(sealed(body)))
+}
+
+// If this fails, links that people have already sent would open a different garden.
+test "a link that has been sent goes on giving the same garden" {
+  code = "AQAOAzIyvr5p0tJp_QAWeNp9Hn39ALS0Uir9AWJijo7SkZHS_f4Buretn4x4ZFFDOTY5Q1FkeIyfrbe6nrLF093g"
+    + "3dPFsp6Kd2lfXF9pd4qe_QNIX5GoeEioLRAQLVwtLf3-_1pvw6ssIG1hcnJ5IG1lPyDwn5KNoMYg0Q"
+  grown = garden.grow(decode(code) else panic("the link should be readable"))
+  expect grown.message() == "Zoë, marry me? 💍"
+
+  var places = ""
+  for feature in grown.grounds.features { places.add("{feature.spot.east} {feature.spot.north} ") }
+  for index, picture in grown.pictures {
+    for corner in picture.scraps.flat_map(scrap => scrap.corners) {
+      point = grown.place_of(index, corner)
+      places.add("{point.east} {point.north} {point.height} ")
+    }
+  }
+
+  expect crc.crc32(0, places) == 628223807
 }

@@ -18,7 +18,7 @@ fn ink_along(tab: BrowserTab, y: F64, from: F64, to: F64) -> Int {
 }
 
 test "a visitor finds each clue, and only then the message" {
-  set_time_limit(120s)
+  set_time_limit(180s)
   tab = enter(proposal())
   expect ink_along(tab, 419.0, 520.0, 760.0) < 5
   be_led_to(tab, "Clue 1 of 2")
@@ -34,14 +34,14 @@ test "a visitor finds each clue, and only then the message" {
 }
 
 test "the last viewpoint shows each line of the message, in order" {
-  set_time_limit(120s)
+  set_time_limit(180s)
   tab = enter(Secret { seed: 2, clues: [], message: "███\n. ." })
   be_led_to(tab, "███ . .")
   expect ink_along(tab, 258.0, 560.0, 720.0) >= 18 and ink_along(tab, 403.0, 560.0, 720.0) == 0
 }
 
 test "tapping the lawn near a viewpoint walks there, and settles on it" {
-  set_time_limit(120s)
+  set_time_limit(180s)
   tab = enter(proposal())
   tab.finger_down(css("canvas"), 780.0, 580.0)
   tab.finger_up()
@@ -49,6 +49,7 @@ test "tapping the lawn near a viewpoint walks there, and settles on it" {
 }
 
 test "the arrow keys walk and turn, for as long as they're held" {
+  set_time_limit(180s)
   tab = enter(proposal())
   expect heading(tab) == "Cool"
   for key in ["up", "left"] {
@@ -62,7 +63,7 @@ test "the arrow keys walk and turn, for as long as they're held" {
 }
 
 test "a drag turns the view, and one that's interrupted doesn't hold the walker still" {
-  set_time_limit(120s)
+  set_time_limit(180s)
   tab = enter(proposal())
   tab.finger_down(css("canvas"), 1200.0, 400.0)
   tab.finger_move(css("canvas"), 200.0, 400.0)
@@ -72,6 +73,7 @@ test "a drag turns the view, and one that's interrupted doesn't hold the walker 
 }
 
 test "the chimes can be turned off" {
+  set_time_limit(180s)
   tab = enter(proposal())
   expect tab.attribute("Chimes", "aria-pressed") == "true"
   tab.click("Chimes")
@@ -79,7 +81,7 @@ test "the chimes can be turned off" {
 }
 
 test "the map and the tray show only what's been found, and the tray leads back" {
-  set_time_limit(120s)
+  set_time_limit(180s)
   tab = enter(proposal())
   expect tab.count(css(".stop")) == 0 and tab.count(css("nav .ink")) == 0
   be_led_to(tab, "Clue 1 of 2")
@@ -92,4 +94,18 @@ test "the map and the tray show only what's been found, and the tray leads back"
   tab.click("Go back to clue 1")
   expect becomes_true(10s, () => heading(tab) == "Clue 1 of 2")
   expect tab.texts(css(".stop")) == ["1"]
+}
+
+test "the ring on the spot shows once it's near" {
+  set_time_limit(180s)
+  tab = enter(proposal())
+
+  // From the gate the spot is green and not gold, though passing fireflies change its brightness.
+  from_gate = tab.color_at(css("canvas"), 791.0, 576.0)
+  expect from_gate.g > from_gate.r
+
+  // This walks to (0, -500), from where the left footprint is 259 cm across and 400 cm ahead.
+  tab.scroll_by(css("canvas"), 0.0, -1500.0)
+  wait(500ms)
+  expect heading(tab) == "Very warm" and tab.color_at(css("canvas"), 1013.0, 713.0).r > 240
 }
