@@ -50,10 +50,12 @@ test "two tabs take turns at one draft, and lose neither's change" {
   set_time_limit(180s)
   (first, second) = (open_slowly("/"), open_slowly("/"))
   first.type("Your message", "Tea?")
+  first.click("Star")
   before = shared_secret(first)
   second.click("Replant")
   after = shared_secret(first)
   expect after.message == "Tea?" and after.clues == before.clues and after.seed != before.seed
+  expect first.is_disabled("Undo")
 }
 
 test "a garden can be made when the browser's storage is full" {

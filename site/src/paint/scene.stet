@@ -49,7 +49,7 @@ pub fn Scene.paint(self, canvas: HTMLCanvasElement, shot: Shot) {
   @paint_far_lights(pen, camera, shot)
   @paint_threads(pen, camera, looks, shot.seconds)
   @paint_by_depth(pen, camera, looks, shot.seconds)
-  if shot.found < @prints.size { @paint_way(pen, camera, shot) }
+  @paint_way(pen, camera, shot)
 }
 
 fn Scene.viewpoint(self, picture: Int) -> Pose { Pose.at(@grounds.viewpoints[picture]) }
@@ -63,9 +63,9 @@ fn Scene.paint_far_lights(self, pen: Pen, camera: Camera, shot: Shot) {
 }
 
 fn Scene.paint_way(self, pen: Pen, camera: Camera, shot: Shot) {
-  from = if shot.found == 0 { Pose.on(@grounds.gate()) } else { @viewpoint(shot.found - 1) }
-  lights.paint_fireflies(pen, camera, from, @viewpoint(shot.found), shot.seconds)
-  lights.paint_sparks(pen, camera, @viewpoint(shot.found), shot.seconds)
+  (from, to) = shot.way(@grounds) else return
+  lights.paint_fireflies(pen, camera, from, to, shot.seconds)
+  lights.paint_sparks(pen, camera, to, shot.seconds)
 }
 
 // Matches the canvas to its size on the page, and gives a pen that works in the page's pixels.

@@ -1,5 +1,6 @@
 // Decides how the garden looks at one moment of a walk.
 import ../rules/garden { Garden }
+import ../rules/grounds { Grounds }
 import ../rules/hunt { Hunt }
 import ../rules/pose { Pose, blend, ramp }
 import ./confetti { Look }
@@ -51,6 +52,13 @@ fn Spotlight.follow(edit self, garden: Garden, hunt: Hunt, seconds: F64) {
   }
 
   @progress = (@progress + change / seconds_to_light).clamp(0.0, 1.0)
+}
+
+// Where this leg of the walk begins and ends, or none if the walk is over.
+pub fn Shot.way(self, grounds: Grounds) -> (Pose, Pose)? {
+  to = try grounds.viewpoints.get(@found)
+  from = if @found == 0 { grounds.gate() } else { grounds.viewpoints[@found - 1].spot }
+  (Pose.on(from), Pose.at(to))
 }
 
 pub fn Shot.look(self, picture: Int, viewpoint: Pose) -> Look {

@@ -23,3 +23,11 @@ test "for someone who wants less motion, the breeze's clock is stopped" {
   shot.follow(grown, Hunt(grown), 0.5, true)
   expect shot.seconds == 0.0
 }
+
+test "fireflies lead from the gate to the clue, and from there to the message" {
+  lawn = garden_of(1, 1).grounds
+  ways = [0, 1, 2].map(found => Shot { pose: Pose.on(lawn.gate()), found }.way(lawn))
+  (clue, message) = (lawn.viewpoints[0], lawn.viewpoints[1])
+  expect ways[0] == (Pose.on(lawn.gate()), Pose.at(clue))
+  expect ways[1] == (Pose.on(clue.spot), Pose.at(message)) and ways[2] is none
+}

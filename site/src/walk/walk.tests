@@ -109,3 +109,15 @@ test "the ring on the spot shows once it's near" {
   wait(500ms)
   expect heading(tab) == "Very warm" and tab.color_at(css("canvas"), 1013.0, 713.0).r > 240
 }
+
+test "D steps to the right, and pulling the lawn down walks forward" {
+  set_time_limit(180s)
+  tab = enter(proposal())
+  tab.key_down("d")
+  wait(500ms)
+  tab.key_up("d")
+  tab.finger_down(css("canvas"), 600.0, 400.0)
+  tab.finger_move(css("canvas"), 600.0, 560.0)
+  tab.finger_up()
+  expect tab.attribute(css(".visitor"), "transform") == "translate(160 920) rotate(0)"
+}
