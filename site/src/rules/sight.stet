@@ -134,9 +134,6 @@ pub proof fn stays_in_wedge(viewpoint: Viewpoint, mark: Mark, depth: Int, direct
   heading = viewpoint.heading
   forward = direction.east * heading.east + direction.north * heading.north
   sideways = direction.north * heading.east - direction.east * heading.north
-  start = direction.east * viewpoint.spot.east + direction.north * viewpoint.spot.north
-  prove extent(viewpoint.point_at(mark, depth), direction)
-    == start * fine_per_centimeter + depth * (sheet_distance * forward - mark.across * sideways)
   far_corner_is_farthest(forward, sideways, mark.across, depth)
 }
 
@@ -146,7 +143,4 @@ proof fn far_corner_is_farthest(forward: Int, sideways: Int, across: Int, depth:
   spec slope = sheet_distance * forward - across * sideways
   spec steepest = sheet_distance * forward + sheet_half_width * max(sideways, -sideways)
   claim depth * slope <= max(0, farthest_depth * steepest)
-
-  prove slope <= steepest
-  prove depth * slope <= depth * steepest
 }

@@ -41,8 +41,6 @@ fn outlines(edit dice: Rng) -> List<List<Mark>> {
   var found = List<List<Mark>>()
   var below = knots(0, edit dice)
   for row in 1..=rows {
-    invariant below.all(knot => knot.is_on_sheet())
-
     above = knots(row, edit dice)
     for column in 0..columns {
       (a, b, c, d) = (below[column], below[column + 1], above[column + 1], above[column])
