@@ -3,8 +3,7 @@
 @palette { color: #8f7bea }
 
 /* The garden is always at dusk, so the page is always dark. */
-:root, .dark {
-  color-scheme: dark;
+main.dark {
   --gold: #ffd08a;
   --soft: #c9c0e4;
   --background: #15122e;
@@ -15,7 +14,6 @@
   --accent: #3d3577;
   --muted: #322b63;
   --muted-foreground: var(--soft);
-  --sidebar: #1e1a40;
   --destructive: #ffa8a0;
   --border: #37315f;
   --primary: var(--gold);
@@ -25,6 +23,8 @@
   --ring: var(--gold);
   --radius: 0.75rem;
   --font-heading: Georgia, "Times New Roman", serif;
+  background: var(--background);
+  color: var(--foreground);
 }
 
 h1 { font-style: italic; font-weight: 400; letter-spacing: 0; }
@@ -42,5 +42,10 @@ h1 { font-style: italic; font-weight: 400; letter-spacing: 0; }
   background: rgb(19 16 44 / 0.88);
 }
 
-.heading { display: flex; align-items: baseline; justify-content: space-between; margin-bottom: 0.5rem; }
+.heading {
+  display: flex;
+  align-items: baseline;
+  justify-content: space-between;
+  margin-bottom: 0.5rem;
+}
 .heading small:not(.danger) { color: var(--soft); }

@@ -1,4 +1,4 @@
-.damaged {
+main.damaged {
   display: grid;
   place-content: center;
   justify-items: center;
@@ -9,3 +9,4 @@
   text-align: center;
 }
 .damaged h1 { font-size: 2.25rem; }
+.damaged > * { margin: 0; }

@@ -26,6 +26,6 @@ view DamagedLink() {
     <p class="eyebrow">"Stand Exactly Here"</p>
     <h1>"This link has lost some scraps"</h1>
     <p>"It was cut short or changed on its way. Ask whoever sent it to send all of it again."</p>
-    <a class="button" href="/">"Make a garden of your own"</a>
+    <a class="button primary" href="#">"Make a garden of your own"</a>
   </main>
 }

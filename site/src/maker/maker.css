@@ -11,7 +11,13 @@
 h1 { font-size: 2.1rem; line-height: 1.1; }
 header p { margin-top: 0; color: var(--soft); }
 
-textarea { width: 100%; min-height: 3rem; max-height: 12rem; font: italic 1.35rem / 1.3 var(--font-heading); resize: none; }
+textarea {
+  width: 100%;
+  min-height: 3rem;
+  max-height: 12rem;
+  font: italic 1.35rem / 1.3 var(--font-heading);
+  resize: none;
+}
 
 .panel > footer {
   position: sticky;

@@ -8,4 +8,9 @@
   user-select: none;
 }
 
-text { fill: var(--soft); font: italic 15px var(--font-heading); text-anchor: middle; pointer-events: none; }
+text {
+  fill: var(--soft);
+  font: italic 15px var(--font-heading);
+  text-anchor: middle;
+  pointer-events: none;
+}

@@ -3,12 +3,29 @@
 canvas { display: block; width: 100%; height: 100%; touch-action: none; cursor: grab; }
 canvas:active { cursor: grabbing; }
 
-nav { position: absolute; top: 0.75rem; left: 0.75rem; display: flex; align-items: center; gap: 0.15rem; padding: 0.3rem; }
+nav {
+  position: absolute;
+  top: 0.75rem;
+  left: 0.75rem;
+  display: flex;
+  align-items: center;
+  gap: 0.15rem;
+  padding: 0.3rem;
+}
 nav button[aria-pressed] { background: none; color: var(--soft); }
 
 .back { position: absolute; top: 4.5rem; left: 0.75rem; }
 
-.find { display: grid; place-items: center; width: min(2.5rem, 9vw); height: min(2.5rem, 9vw); min-height: 0; padding: 0.2rem; color: var(--gold); font-size: 1.2rem; }
+.find {
+  display: grid;
+  place-items: center;
+  width: min(2.5rem, 9vw);
+  height: min(2.5rem, 9vw);
+  min-height: 0;
+  padding: 0.2rem;
+  color: var(--gold);
+  font-size: 1.2rem;
+}
 .find :global(svg) { width: 100%; height: 100%; }
 .unfound { scale: 0.75; border: 1px dashed; border-radius: 50%; color: var(--soft); }
 
@@ -32,7 +49,13 @@ nav button[aria-pressed] { background: none; color: var(--soft); }
 .welcome p { text-wrap: balance; }
 .welcome ul { display: flex; justify-content: center; gap: 1rem; margin: 1.25rem 0; padding: 0; }
 .welcome li { width: 6.5rem; list-style: none; color: var(--soft); font-size: 0.875rem; }
-.welcome li :global(svg) { display: block; width: 1.5rem; height: 1.5rem; margin: 0 auto 0.4rem; color: var(--gold); }
+.welcome li :global(svg) {
+  display: block;
+  width: 1.5rem;
+  height: 1.5rem;
+  margin: 0 auto 0.4rem;
+  color: var(--gold);
+}
 .welcome button { width: 100%; min-height: 2.75rem; }
 
 @media (width < 34rem) {

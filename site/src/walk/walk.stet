@@ -111,7 +111,7 @@ pub view Walk(secret: Secret, is_own: Bool) {
         </button>
       </nav>
       if is_own {
-        <a class="back button glass" href="/"><Icon name={icons.pencil}/>"Back to editing"</a>
+        <a class="back button glass" href="#"><Icon name={icons.pencil}/>"Back to editing"</a>
       }
       <Guide garden={@garden} hunt={@hunt} on.lead={@hunt.visit(@garden, @hunt.found)}/>
     } else {
@@ -151,7 +151,7 @@ view Guide(garden: Garden, hunt: Hunt, on.lead) {
     if hunt.found < garden.pictures.size {
       <button on.click={on.lead()}><Icon name={icons.footprints}/>"Lead me there"</button>
     } else {
-      <a class="button ghost" href="/"><Icon name={icons.sprout}/>"Hide a message of your own"</a>
+      <a class="button ghost" href="#"><Icon name={icons.sprout}/>"Hide a message of your own"</a>
     }
   </footer>
 }
