@@ -1,5 +1,5 @@
 // The plan of a garden: a round lawn inside a hedge, what grows on it, and where people stand.
-import ./sight { Mark, Spot, Viewpoint, are_apart, extent, farthest_depth, headings }
+import ./sight { Coordinate, Mark, Spot, Viewpoint, are_apart, extent, farthest_depth, headings }
 
 // Nobody walks closer than this to the hedge or to a feature.
 pub const elbow_room = 40
@@ -21,11 +21,16 @@ pub table Kind | radius: Int | spread: Int | is_tall: Bool {
 
 pub data Feature { kind: Kind, spot: Spot }
 
+// A smaller lawn would have no room for its gate.
+pub type Radius = Coordinate where it >= standing_room
+
 pub type Grounds {
-  pub readonly radius: Int,
+  pub readonly radius: Radius,
   pub readonly viewpoints: List<Viewpoint>,
   pub readonly features: List<Feature>,
 }
+  // Nothing stands in the gate.
+  claim every feature in @features { feature.leaves_room(gate_in(@radius), elbow_room) }
   // Every viewpoint is on walkable ground, with room to spare.
   claim every viewpoint in @viewpoints { is_inside(@radius, viewpoint.spot, standing_room) }
   claim every viewpoint in @viewpoints {
@@ -39,7 +44,7 @@ pub type Grounds {
     every earlier in 0..later { are_apart(@viewpoints[earlier], @viewpoints[later]) }
   }
 
-pub fn Grounds.new(radius: Int) -> Grounds { Grounds { radius, viewpoints: [], features: [] } }
+pub fn Grounds.new(radius: Radius) -> Grounds { Grounds { radius, viewpoints: [], features: [] } }
 
 fn is_inside(radius: Int, spot: Spot, room: Int) -> Bool {
   radius > room and spot.is_within(radius - room, Spot { east: 0, north: 0 })
@@ -54,9 +59,26 @@ fn Feature.spares_view(self, viewpoint: Viewpoint) -> Bool {
 }
 
 // Where a walk begins, just inside the southern hedge.
-pub fn Grounds.gate(self) -> Spot { Spot { east: 0, north: standing_room - @radius } }
+pub fn Grounds.gate(self) -> Spot {
+  claim @is_walkable(result) returns _, @is_walkable(result)
+
+  gate_in(@radius)
+}
+
+fn gate_in(radius: Radius) -> Spot { Spot { east: 0, north: standing_room - radius } }
+
+spec fn squared(length: Int) -> Int { length * length }
 
 pub fn Grounds.is_walkable(self, spot: Spot) -> Bool {
+  // Nobody stands in the hedge, the pond, a bed, a tree or a lamp.
+  claim if result { squared(spot.east) + squared(spot.north) < squared(@radius) }
+  claim every feature in @features {
+    (east, north) = (spot.east - feature.spot.east, spot.north - feature.spot.north)
+    if result {
+      squared(east) + squared(north) > squared(feature.kind.radius)
+    }
+  }
+
   is_inside(@radius, spot, elbow_room)
     and @features.all(feature => feature.leaves_room(spot, elbow_room))
 }

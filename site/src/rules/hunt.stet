@@ -28,6 +28,8 @@ pub type Errand = stroll(Pose) | visit(Int)
 pub type Hunt { pub readonly pose: Pose, pub readonly found: Size, pub readonly errand: Errand? }
 
 pub fn Hunt.new(garden: Garden) -> Hunt {
+  claim result.is_on_lawn(garden), result.found == 0
+
   Hunt { pose: Pose.on(garden.grounds.gate()), found: 0, errand: none }
 }
 
@@ -44,17 +46,22 @@ pub fn Hunt.standing_at(self, garden: Garden) -> Int? {
 fn Hunt.is_on_lawn(self, garden: Garden) -> Bool { garden.grounds.is_walkable(@pose.spot()) }
 
 pub fn Hunt.stroll_to(edit self, garden: Garden, wish: Pose) {
+  claim identical(@pose, old @pose), @found == old @found
+
   @errand = :stroll(walking.short_of(garden.grounds, @pose, wish))
 }
 
 // Heads for the next picture's viewpoint, or back to an earlier one's.
 pub fn Hunt.visit(edit self, garden: Garden, picture: Size) {
+  claim identical(@pose, old @pose), @found == old @found
+
   if picture <= @found and picture < garden.pictures.size { @errand = :visit(picture) }
 }
 
 // Turns and walks at once, as a drag does.
 pub fn Hunt.nudge(edit self, garden: Garden, turn: F64, distance: F64) {
   claim if old @is_on_lawn(garden) { @is_on_lawn(garden) }
+  claim @found == old @found
 
   @errand = none
   @pose.facing += turn

@@ -1,6 +1,6 @@
 // Where someone is standing, and which way they face. People move smoothly, so this is in floats.
 import math { pi, tau }
-import ./sight { Spot, Viewpoint }
+import ./sight { Coordinate, Spot, Viewpoint }
 
 // `facing` is in radians, clockwise from north.
 pub data Pose { east: F64, north: F64, facing: F64 = 0.0 }
@@ -10,7 +10,17 @@ pub fn Pose.at(viewpoint: Viewpoint) -> Pose {
   Pose { ..Pose.on(viewpoint.spot), facing }
 }
 
-pub fn Pose.on(spot: Spot) -> Pose { Pose { east: F64(spot.east), north: F64(spot.north) } }
+pub fn Pose.on(spot: Spot) -> Pose {
+  claim result.spot() returns _, result.spot() == spot
+
+  proof rounds_back(spot.east)
+  proof rounds_back(spot.north)
+  Pose { east: F64(spot.east), north: F64(spot.north) }
+}
+
+proof fn rounds_back(coordinate: Coordinate) {
+  claim F64(coordinate).round().to_int_clamped() == coordinate
+}
 
 pub fn Pose.spot(self) -> Spot {
   Spot { east: @east.round().to_int_clamped(), north: @north.round().to_int_clamped() }
