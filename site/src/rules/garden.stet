@@ -1,12 +1,14 @@
 // Turns a secret into a garden: a picture for each clue and one for the message, each torn up and
 // hung along the lines of sight from its own viewpoint.
 import random { Rng }
-import ./grounds { Grounds, never_blocks }
+import ./grounds { Grounds, never_blocks, views_never_meet }
 import ./lettering { set_lines, spelled }
 import ./planting
 import ./secret { Paper, Secret }
 import ./sheet { Sheet, for_clue }
-import ./sight { Mark, Point, Viewpoint, appears_on, farthest_depth, nearest_depth }
+import ./sight {
+  Mark, Point, Viewpoint, appears_on, average, farthest_depth, is_in_view, nearest_depth,
+}
 import ./tearing { Piece }
 
 // A scrap leans by up to this slope, in hundredths, so that it can be seen from the side too.
@@ -130,4 +132,32 @@ pub proof fn belongs_to_one_picture(
   } else {
     never_blocks(theirs, mark, depth, mine, corner.mark, corner.depth)
   }
+}
+
+// The same goes for the paper between a scrap's corners. All of it is in view of its own picture,
+// and none of it is in view of any other.
+pub proof fn paper_never_blocks(
+  garden: Garden,
+  own: Int,
+  scrap: Scrap,
+  corners: [Corner],
+  other: Int,
+) {
+  require 0 <= own < garden.pictures.size, 0 <= other < garden.pictures.size, own != other
+  require garden.pictures[own].scraps.has(scrap)
+  require corners.size > 0, every corner in corners { scrap.corners.has(corner) }
+
+  spec points = corners.map(corner => garden.place_of(own, corner))
+  claim is_in_view(garden.viewpoint(own), average(points))
+  claim not is_in_view(garden.viewpoint(other), average(points))
+
+  mine = garden.viewpoint(own)
+  prove scrap.is_in_wedge()
+  prove every corner in corners { corner.is_in_wedge() }
+  prove every corner in corners { is_in_view(mine, average([garden.place_of(own, corner)])) } by {
+    sight.hangs_in_view(mine, corner.mark, corner.depth)
+  }
+
+  sight.average_is_in_view(mine, points)
+  views_never_meet(garden.grounds, min(own, other), max(own, other), average(points))
 }

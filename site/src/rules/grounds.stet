@@ -1,5 +1,8 @@
 // The plan of a garden: a round lawn inside a hedge, what grows on it, and where people stand.
-import ./sight { Coordinate, Mark, Spot, Viewpoint, are_apart, extent, farthest_depth, headings }
+import ./sight {
+  Coordinate, Heading, Mark, Speck, Spot, Viewpoint, are_apart, farthest_depth, fine_per_centimeter,
+  heading_length, headings, is_in_view,
+}
 
 // Nobody walks closer than this to the hedge or to a feature.
 pub const elbow_room = 40
@@ -127,4 +130,71 @@ pub proof fn never_blocks(
   wall = headings.first_where(direction => sight.is_parted(first, second, direction)) else return
   sight.stays_in_wedge(first, first_mark, first_depth, wall)
   sight.stays_in_wedge(second, second_mark, second_depth, wall.opposite())
+}
+
+// Nothing at all is in view of two pictures.
+pub proof fn views_never_meet(grounds: Grounds, earlier: Int, later: Int, speck: Speck) {
+  require 0 <= earlier < later < grounds.viewpoints.size, speck.parts > 0
+  claim not (is_in_view(grounds.viewpoints[earlier], speck)
+    and is_in_view(grounds.viewpoints[later], speck))
+
+  (first, second) = (grounds.viewpoints[earlier], grounds.viewpoints[later])
+  if not is_in_view(first, speck) or not is_in_view(second, speck) { return }
+  wall = headings.first_where(direction => sight.is_parted(first, second, direction)) else return
+  sight.view_is_within_reach(first, speck, wall)
+  sight.view_is_within_reach(second, speck, wall.opposite())
+}
+
+// No part of a tree or a lamp, out to its whole spread, is in view of a picture.
+pub proof fn nothing_tall_is_in_view(
+  grounds: Grounds,
+  viewpoint: Viewpoint,
+  feature: Feature,
+  speck: Speck,
+) {
+  require grounds.viewpoints.has(viewpoint), grounds.features.has(feature)
+  require feature.kind is :tree | :lamp, speck.parts > 0, is_in_view(viewpoint, speck)
+  claim is_beyond(speck, feature.kind.spread, feature.spot)
+
+  prove feature.spares_view(viewpoint)
+  prove feature.kind.is_tall
+  prove viewpoint.looks_past(feature.spot, feature.kind.spread)
+
+  wall = headings.first_where(it => viewpoint.stops_short(feature.spot, feature.kind.spread, it))
+    else return
+  sight.view_is_within_reach(viewpoint, speck, wall)
+  wall_keeps_out(viewpoint, feature.spot, feature.kind.spread, wall, speck)
+}
+
+spec fn is_beyond(speck: Speck, distance: Int, center: Spot) -> Bool {
+  centimeter = fine_per_centimeter * speck.parts
+  squared(center.east * centimeter - speck.east) + squared(center.north * centimeter - speck.north)
+    > squared(distance * centimeter)
+}
+
+proof fn wall_keeps_out(
+  viewpoint: Viewpoint,
+  center: Spot,
+  radius: Int,
+  wall: Heading,
+  speck: Speck,
+) {
+  require 0 <= radius <= 1_000_000, viewpoint.stops_short(center, radius, wall)
+  require speck.parts > 0, sight.is_within_reach(viewpoint, speck, wall)
+  claim is_beyond(speck, radius, center)
+
+  centimeter = fine_per_centimeter * speck.parts
+  (east, north) = (center.east * centimeter - speck.east, center.north * centimeter - speck.north)
+  is_as_long_as_its_shadow(east, north, wall, radius * centimeter)
+}
+
+proof fn is_as_long_as_its_shadow(east: Int, north: Int, along: Heading, length: Int) {
+  require 0 <= length * heading_length < east * along.east + north * along.north
+  claim squared(east) + squared(north) > squared(length)
+
+  (ahead, right) =
+    (east * along.east + north * along.north, east * along.north - north * along.east)
+  prove squared(ahead) + squared(right)
+    == squared(heading_length) * (squared(east) + squared(north))
+  prove squared(ahead) > squared(length * heading_length)
 }

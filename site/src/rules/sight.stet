@@ -117,10 +117,13 @@ pub fn are_apart(first: Viewpoint, second: Viewpoint) -> Bool {
 
 // Whether the wedge stays out of a circle on the ground.
 pub fn Viewpoint.looks_past(self, center: Spot, radius: Int) -> Bool {
-  headings.any(direction => {
-    near_side = direction.ahead(center.east, center.north) - radius * heading_length
-    @reach(direction) < near_side * fine_per_centimeter
-  })
+  headings.any(direction => @stops_short(center, radius, direction))
+}
+
+// Whether a straight wall, square to `direction`, would fit between the wedge and the circle.
+pub fn Viewpoint.stops_short(self, center: Spot, radius: Int, direction: Heading) -> Bool {
+  near_side = direction.ahead(center.east, center.north) - radius * heading_length
+  @reach(direction) < near_side * fine_per_centimeter
 }
 
 pub spec fn extent(point: Point, direction: Heading) -> Int {
@@ -143,4 +146,76 @@ proof fn far_corner_is_farthest(forward: Int, sideways: Int, across: Int, depth:
   spec slope = sheet_distance * forward - across * sideways
   spec steepest = sheet_distance * forward + sheet_half_width * max(sideways, -sideways)
   claim depth * slope <= max(0, farthest_depth * steepest)
+}
+
+// A place as it's seen from above, which may lie between whole Points. Its `east` and `north` have
+// yet to be divided by `parts`.
+pub spec data Speck { east: Int, north: Int, parts: Int }
+
+// A point may be listed many times, so this gives any fraction of the way between the points.
+pub spec fn average(points: [Point]) -> Speck {
+  Speck {
+    east: points.sum(point => point.east),
+    north: points.sum(point => point.north),
+    parts: points.size,
+  }
+}
+
+// Whether a speck is between a picture's left and right edges, by the usual rule of perspective,
+// and no farther off than scraps can hang. Only such a speck could block the picture.
+pub spec fn is_in_view(viewpoint: Viewpoint, speck: Speck) -> Bool {
+  east = speck.east - viewpoint.spot.east * fine_per_centimeter * speck.parts
+  north = speck.north - viewpoint.spot.north * fine_per_centimeter * speck.parts
+  ahead = east * viewpoint.heading.east + north * viewpoint.heading.north
+  right = east * viewpoint.heading.north - north * viewpoint.heading.east
+  ahead <= farthest_depth * fine_per_centimeter * heading_length * speck.parts
+    and -sheet_half_width * ahead <= right * sheet_distance <= sheet_half_width * ahead
+}
+
+pub spec fn is_within_reach(viewpoint: Viewpoint, speck: Speck, direction: Heading) -> Bool {
+  speck.east * direction.east + speck.north * direction.north
+    <= viewpoint.reach(direction) * speck.parts
+}
+
+pub proof fn view_is_within_reach(viewpoint: Viewpoint, speck: Speck, direction: Heading) {
+  require speck.parts > 0, is_in_view(viewpoint, speck)
+  claim is_within_reach(viewpoint, speck, direction)
+
+  heading = viewpoint.heading
+  east = speck.east - viewpoint.spot.east * fine_per_centimeter * speck.parts
+  north = speck.north - viewpoint.spot.north * fine_per_centimeter * speck.parts
+  ahead = east * heading.east + north * heading.north
+  right = east * heading.north - north * heading.east
+  forward = direction.east * heading.east + direction.north * heading.north
+  sideways = direction.north * heading.east - direction.east * heading.north
+  prove ahead * forward - right * sideways
+    == heading_length * heading_length * (east * direction.east + north * direction.north)
+  far_corner_bounds_view(
+    forward,
+    sideways,
+    ahead,
+    right,
+    farthest_depth * fine_per_centimeter * heading_length * speck.parts,
+  )
+}
+
+proof fn far_corner_bounds_view(forward: Int, sideways: Int, ahead: Int, right: Int, far: Int) {
+  require ahead <= far,
+    -sheet_half_width * ahead <= right * sheet_distance <= sheet_half_width * ahead
+
+  spec steepest = sheet_distance * forward + sheet_half_width * max(sideways, -sideways)
+  claim sheet_distance * (ahead * forward - right * sideways) <= far * max(0, steepest)
+}
+
+pub proof fn hangs_in_view(viewpoint: Viewpoint, mark: Mark, depth: Int) {
+  require mark.is_on_sheet(), 0 <= depth <= farthest_depth
+  claim is_in_view(viewpoint, average([viewpoint.point_at(mark, depth)]))
+}
+
+// A view has no dents, so whatever is between points in view is in view too.
+pub proof fn average_is_in_view(viewpoint: Viewpoint, points: [Point]) {
+  require every point in points { is_in_view(viewpoint, average([point])) }
+  claim is_in_view(viewpoint, average(points))
+
+  if points.size > 0 { average_is_in_view(viewpoint, points[1..]) }
 }
