@@ -40,8 +40,14 @@ fn Picture.is_in_wedge(self) -> Bool { @scraps.all(scrap => scrap.is_in_wedge())
 pub fn grow(secret: Secret) -> Garden {
   claim result.pictures.size == secret.clues.size + 1
 
-  // The last picture spells out exactly what was typed.
+  // Each clue's picture is of its own drawing, with an arrow from its viewpoint to the next.
+  claim every i, clue in secret.clues {
+    result.pictures[i].sheet == for_clue(clue, result.viewpoint(i), result.viewpoint(i + 1).spot)
+  }
+
+  // The last picture spells out exactly what was typed, with nothing drawn over it.
   claim result.message() == secret.message
+  claim result.pictures[secret.clues.size].sheet.traces.is_empty()
 
   grounds = planting.lay_out(secret.seed, secret.clues.size + 1)
   var pictures = List<Picture>()

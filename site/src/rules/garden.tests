@@ -1,3 +1,4 @@
+import ./secret { Dot, Drawing, Stroke }
 import ./stamps { Stamp }
 
 fn full_garden(seed: u16) -> Garden {
@@ -43,4 +44,32 @@ test "each clue's arrow points at the next viewpoint" {
     bearing = F64(next.east - here.spot.east).atan2(F64(next.north - here.spot.north))
     expect (facing + shown - bearing).cos() > 0.999
   }
+}
+
+type Clues = List<Drawing> where it.size <= 5
+
+// This works the scale out from the drawing, and knows nothing of how a sheet is made.
+fn expect_likeness(picture: Picture, clue: Drawing) {
+  dots = clue.strokes.flat_map(stroke => stroke.dots)
+  marks = picture.sheet.traces.flat_map(line => line.marks)
+  (xs, ys) = (dots.map(dot => Int(dot.x)), dots.map(dot => Int(dot.y)))
+  (left, right) = (xs.min() else 0, xs.max() else 0)
+  (top, bottom) = (ys.min() else 0, ys.max() else 0)
+  scale = min(5.0, 500.0 / F64(max(right - left, bottom - top)))
+  for index, dot in dots {
+    expect (F64(marks[index].across) - scale * (F64(dot.x) - F64(left + right) / 2.0)).abs() < 1.0
+    expect (F64(400 - marks[index].up) - scale * (F64(dot.y) - F64(top + bottom) / 2.0)).abs() < 1.0
+  }
+}
+
+test "five clues are hung in the order that they were given" {
+  garden = full_garden(7)
+  for index in 0..5 {
+    expect_likeness(garden.pictures[index], Stamp.all[index].drawing())
+  }
+}
+
+test "any clue's picture has the shape that was drawn" (seed: u16, clues: Clues) {
+  garden = grow(Secret { seed, clues, message: "?" })
+  for index, clue in clues { expect_likeness(garden.pictures[index], clue) }
 }

@@ -18,6 +18,12 @@ pub data Sheet { traces: List<Trace> = [], lines: List<Line> = [] }
 
 // A clue has an arrow under it, which reads like a road sign: up is ahead, and down is behind.
 pub fn for_clue(drawing: Drawing, viewpoint: Viewpoint, next: Spot) -> Sheet {
+  // No stroke or dot is lost, and only the arrow's two strokes are added.
+  claim result.traces.size == drawing.strokes.size + 2, result.lines.is_empty()
+  claim every i, stroke in drawing.strokes {
+    result.traces[i].paper == stroke.paper and result.traces[i].marks.size == stroke.dots.size
+  }
+
   Sheet { traces: enlarged(drawing) + arrow(viewpoint, next) }
 }
 
