@@ -28,6 +28,7 @@ pub type Garden {
 }
   claim @pictures.size == @grounds.viewpoints.size, @pictures.size > 0
   claim every picture in @pictures { picture.is_in_wedge() }
+  claim every picture in @pictures { not picture.scraps.is_empty() }
 
 fn Corner.is_in_wedge(self) -> Bool {
   @mark.is_on_sheet() and nearest_depth <= @depth <= farthest_depth
@@ -37,6 +38,23 @@ fn Scrap.is_in_wedge(self) -> Bool { @corners.all(corner => corner.is_in_wedge()
 
 fn Picture.is_in_wedge(self) -> Bool { @scraps.all(scrap => scrap.is_in_wedge()) }
 
+// Each piece that was torn from the picture's sheet is hung once, and nothing else is.
+spec fn Picture.is_all_hung(self, seed: Int, stream: Int) -> Bool {
+  pieces = torn(@sheet, seed, stream)
+  @scraps.size == pieces.size and every i, piece in pieces { @scraps[i].is_made_of(piece) }
+}
+
+// Only claims call this.
+fn torn(sheet: Sheet, seed: Int, stream: Int) -> List<Piece> {
+  var dice = random.stream(seed, stream)
+  tearing.tear(sheet, edit dice)
+}
+
+spec fn Scrap.is_made_of(self, piece: Piece) -> Bool {
+  @corners.map(corner => corner.mark) == piece.corners and @paper == piece.paper
+}
+
+// The message mustn't be blank.
 pub fn grow(secret: Secret) -> Garden {
   claim result.pictures.size == secret.clues.size + 1
 
@@ -48,6 +66,10 @@ pub fn grow(secret: Secret) -> Garden {
   // The last picture spells out exactly what was typed, with nothing drawn over it.
   claim result.message() == secret.message
   claim result.pictures[secret.clues.size].sheet.traces.is_empty()
+
+  // No piece of any picture is lost or doubled on its way into the garden.
+  claim every i in 0..secret.clues.size { result.pictures[i].is_all_hung(secret.seed, i + 1) }
+  claim result.pictures[secret.clues.size].is_all_hung(secret.seed, 0)
 
   grounds = planting.lay_out(secret.seed, secret.clues.size + 1)
   var pictures = List<Picture>()
@@ -73,9 +95,11 @@ pub fn Garden.place_of(self, index: Int, corner: Corner) -> Point {
 // Each picture has its own stream of dice, so editing one leaves the others' scraps as they were.
 fn tear_and_hang(take sheet: Sheet, seed: Int, stream: Int) -> Picture {
   claim result.is_in_wedge(), identical(result.sheet, sheet)
+  claim result.is_all_hung(seed, stream), not result.scraps.is_empty()
 
   var dice = random.stream(seed, stream)
   pieces = tearing.tear(sheet, edit dice)
+  if pieces.is_empty() { panic("a picture has ink, and so has scraps") }
   Picture { sheet, scraps: hang_all(pieces, edit dice) }
 }
 
@@ -85,9 +109,7 @@ fn hang_all(pieces: [Piece], edit dice: Rng) -> List<Scrap> {
 
   // Each piece is hung once, and nothing else is.
   claim result.size == pieces.size
-  claim every i in 0..pieces.size {
-    result[i].corners.map(corner => corner.mark) == pieces[i].corners
-  }
+  claim every i, piece in pieces { result[i].is_made_of(piece) }
 
   var scraps = List<Scrap>()
   for piece in pieces { scraps.push(hang(piece, edit dice)) }
@@ -96,7 +118,7 @@ fn hang_all(pieces: [Piece], edit dice: Rng) -> List<Scrap> {
 
 fn hang(piece: Piece, edit dice: Rng) -> Scrap {
   proved require piece.corners.all(mark => mark.is_on_sheet())
-  claim result.is_in_wedge(), result.corners.map(corner => corner.mark) == piece.corners
+  claim result.is_in_wedge(), result.is_made_of(piece)
 
   center = tearing.middle_of(piece.corners)
   depth = dice.between(nearest_depth, farthest_depth)

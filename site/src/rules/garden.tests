@@ -73,3 +73,36 @@ test "any clue's picture has the shape that was drawn" (seed: u16, clues: Clues)
   garden = grow(Secret { seed, clues, message: "?" })
   for index, clue in clues { expect_likeness(garden.pictures[index], clue) }
 }
+
+// Each stroke is tried along its middle, and out to the edges of its ink.
+fn expect_ink_on_scraps(picture: Picture) {
+  pieces = picture.scraps.map(scrap => Piece {
+    corners: scrap.corners.map(corner => corner.mark),
+    paper: scrap.paper,
+  })
+
+  for line in picture.sheet.traces {
+    for index, end in line.marks {
+      start = line.marks[max(index - 1, 0)]
+      steps = 1 + max((end.across - start.across).abs(), (end.up - start.up).abs()) / 30
+      for step in 1..=steps {
+        across = start.across + (end.across - start.across) * step / steps
+        up = start.up + (end.up - start.up) * step / steps
+        for (right, above) in [(0, 0), (7, 0), (-5, 5), (-2, -7)] {
+          expect pieces.count(piece => tearing.covers(piece, across + right, up + above)) == 1
+        }
+      }
+    }
+  }
+}
+
+test "all the ink of five clues and their arrows is on exactly one hanging scrap" {
+  for picture in full_garden(u16(each(0..12))).pictures { expect_ink_on_scraps(picture) }
+}
+
+test "any stroke is on hanging scraps, even a lone dot" (seed: u16, from: Dot, to: Dot, lone: Dot) {
+  strokes = [Stroke { paper: :iris, dots: [from, to] }, Stroke { paper: :fern, dots: [lone] }]
+  expect_ink_on_scraps(
+    grow(Secret { seed, clues: [Drawing { strokes }], message: "?" }).pictures[0]
+  )
+}

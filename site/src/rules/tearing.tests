@@ -4,7 +4,7 @@ import ./secret { Dot, Drawing, Stroke }
 import ./sight { Spot, Viewpoint, headings }
 
 // The point is nudged off the whole numbers, so that it's never exactly on an edge.
-fn covers(piece: Piece, across: Int, up: Int) -> Bool {
+pub fn covers(piece: Piece, across: Int, up: Int) -> Bool {
   (x, y) = (F64(across) + 0.01237, F64(up) + 0.00071)
   for index, a in piece.corners {
     b = piece.corners[(index + 1) % piece.corners.size]
