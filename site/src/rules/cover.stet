@@ -14,7 +14,7 @@ pub spec fn winding(corners: [Mark], mark: Mark) -> Int {
 
 pub spec fn surrounds(corners: [Mark], mark: Mark) -> Bool { winding(corners, mark) != 0 }
 
-pub spec fn layers(outlines: [List<Mark>], mark: Mark) -> Int {
+pub spec fn layers(outlines: [[Mark]], mark: Mark) -> Int {
   outlines.count(corners => surrounds(corners, mark))
 }
 

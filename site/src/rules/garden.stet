@@ -29,6 +29,7 @@ pub type Garden {
   claim @pictures.size == @grounds.viewpoints.size, @pictures.size > 0
   claim every picture in @pictures { picture.is_in_wedge() }
   claim every picture in @pictures { not picture.scraps.is_empty() }
+  claim every picture in @pictures { picture.is_whole() }
 
 fn Corner.is_in_wedge(self) -> Bool {
   @mark.is_on_sheet() and nearest_depth <= @depth <= farthest_depth
@@ -37,6 +38,11 @@ fn Corner.is_in_wedge(self) -> Bool {
 fn Scrap.is_in_wedge(self) -> Bool { @corners.all(corner => corner.is_in_wedge()) }
 
 fn Picture.is_in_wedge(self) -> Bool { @scraps.all(scrap => scrap.is_in_wedge()) }
+
+// From its viewpoint, no scraps overlap, and there's no hole where a letter could be.
+spec fn Picture.is_whole(self) -> Bool {
+  tearing.is_whole(@sheet, @scraps.map(scrap => scrap.corners.map(corner => corner.mark)))
+}
 
 // Each piece that was torn from the picture's sheet is hung once, and nothing else is.
 spec fn Picture.is_all_hung(self, seed: Int, stream: Int) -> Bool {
@@ -95,7 +101,7 @@ pub fn Garden.place_of(self, index: Int, corner: Corner) -> Point {
 // Each picture has its own stream of dice, so editing one leaves the others' scraps as they were.
 fn tear_and_hang(take sheet: Sheet, seed: Int, stream: Int) -> Picture {
   claim result.is_in_wedge(), identical(result.sheet, sheet)
-  claim result.is_all_hung(seed, stream), not result.scraps.is_empty()
+  claim result.is_all_hung(seed, stream), result.is_whole(), not result.scraps.is_empty()
 
   var dice = random.stream(seed, stream)
   pieces = tearing.tear(sheet, edit dice)

@@ -66,6 +66,15 @@ fn arrow_mark(way: (F64, F64), along: F64, beside: F64) -> Mark {
   }
 }
 
+// Whether a mark is in the room that's kept for a line of the message.
+pub spec fn Sheet.has_type_at(self, mark: Mark) -> Bool {
+  any line in @lines {
+    line.width > 0
+      and -line.width <= 2 * mark.across <= line.width
+      and -line.height() <= 2 * (mark.up - line.up) <= line.height()
+  }
+}
+
 // The paper for a piece that extends up to `radius` from `center`, or none if no ink is that near.
 pub fn Sheet.paper_near(self, center: Mark, radius: Int) -> Paper? {
   if @lines.any(line => is_near_line(line, center, radius)) { return :rose }

@@ -1,8 +1,8 @@
 // Tears a sheet into small pieces, and throws away those that have no ink near them.
 import random { Rng }
 import ./cover {
-  convex_splits_cleanly, crossing, crossing_rules, is_above, is_convex, layers, splits_cleanly,
-  surrounds, winding,
+  convex_splits_cleanly, crossing, crossing_rules, is_above, is_convex, is_in_square, layers,
+  splits_cleanly, surrounds, winding,
 }
 import ./secret { Paper }
 import ./sheet { Sheet, distance_to_segment }
@@ -19,16 +19,57 @@ pub data Piece { corners: List<Mark>, paper: Paper }
 
 pub fn tear(sheet: Sheet, edit dice: Rng) -> List<Piece> {
   claim every piece in result { piece.corners.all(corner => corner.is_on_sheet()) }
+  claim is_whole(sheet, result.map(piece => piece.corners))
 
+  whole = outlines(edit dice)
   var pieces = List<Piece>()
-  for corners in outlines(edit dice) {
-    center = middle_of(corners)
-    radius = corners.map(corner => distance_to_segment(corner, center, center)).max() else 0.0
-    paper = sheet.paper_near(center, radius.ceil().to_int_clamped()) else continue
+  for index, corners in whole {
+    invariant every mark: Mark {
+      kept = layers(pieces.map(piece => piece.corners), mark)
+      kept <= layers(whole[..index], mark)
+        and (kept == layers(whole[..index], mark) or not sheet.has_type_at(mark))
+    }
+
+    paper = paper_for(sheet, corners) else continue
     pieces.push(Piece { corners, paper })
   }
 
   pieces
+}
+
+// No two outlines overlap, and they leave no gap in the room for a line of type.
+pub spec fn is_whole(sheet: Sheet, kept: [[Mark]]) -> Bool {
+  every mark: Mark {
+    if is_clear_of_edge(mark) {
+      if sheet.has_type_at(mark) { layers(kept, mark) == 1 } else { layers(kept, mark) <= 1 }
+    }
+  }
+}
+
+fn paper_for(sheet: Sheet, corners: [Mark]) -> Paper? {
+  claim every mark: Mark {
+    if surrounds(corners, mark) and sheet.has_type_at(mark) { result is not none }
+  }
+
+  center = middle_of(corners)
+  radius = corners.map(corner => distance_rounded_up(corner, center)).max() else 0
+  prove every corner in corners { is_in_square(corner, center, radius) }
+  prove every mark: Mark {
+    if surrounds(corners, mark) { is_in_square(mark, center, radius) }
+  } by {
+    cover.stays_in_square(corners, mark, center, radius)
+  }
+
+  sheet.paper_near(center, radius)
+}
+
+fn distance_rounded_up(mark: Mark, center: Mark) -> Int {
+  claim is_in_square(mark, center, result)
+
+  (across, up) = (mark.across - center.across, mark.up - center.up)
+  square = across * across + up * up
+  root = square.isqrt()
+  if root * root < square { root + 1 } else { root }
 }
 
 pub fn middle_of(corners: [Mark]) -> Mark {
