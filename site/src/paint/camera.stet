@@ -39,9 +39,22 @@ pub fn Place.above(pose: Pose, height: F64) -> Place {
 
 // `zoom` goes from 0, for walking, to 1, at which a sheet just fills the canvas.
 pub fn Camera.new(pose: Pose, width: F64, height: F64, zoom: F64) -> Camera {
-  focal = blend(min(0.72 * height, 0.95 * width), min(0.93 * height, 1.06 * width), zoom)
+  claim if 1.0 <= width <= 1e5 and 1.0 <= height <= 1e5 and 0.0 <= zoom <= 1.0 {
+    result.frames_sheet()
+  }
+
+  focal = blend(min(0.72 * height, 0.95 * width), min(0.93 * height, 1.04 * width), zoom)
   horizon = 0.33 * height + 0.38 * focal
   Camera { pose, width, height, focal, horizon, sine: pose.facing.sin(), cosine: pose.facing.cos() }
+}
+
+// Whether all of a sheet that's straight ahead is on the canvas.
+spec fn Camera.frames_sheet(self) -> Bool {
+  scale = @focal / F64(sight.sheet_distance)
+  scale > 0.0
+    and F64(sight.sheet_half_width) * scale <= @width / 2.0
+    and F64(sight.sheet_top) * scale <= @horizon
+    and @horizon - F64(sight.sheet_bottom) * scale <= @height
 }
 
 pub fn Camera.depth_of(self, place: Place) -> F64 {

@@ -33,3 +33,21 @@ test "a tap on the lawn finds the place that's drawn there" {
   seen = camera.project(Place { east: 300.0, north: 500.0 })
   expect camera.ground_at(seen.x, seen.y).distance_to(Pose { east: 300.0, north: 500.0 }) < 0.001
 }
+
+// With seed 312, the paper for the widest line comes within 6 of the sheet's edge.
+test "from its viewpoint, all of the widest and tallest picture is on any screen" {
+  message = each("💍".repeat(20), "💍".repeat(70), "W\nW\nW\nW\nW\nW")
+  grown = garden.grow(Secret { seed: each(1, 312), clues: [Stamp.star.drawing()], message })
+  screens = [(280.0, 900.0), (390.0, 844.0), (768.0, 860.0), (844.0, 300.0), (3440.0, 1440.0)]
+  for index, picture in grown.pictures {
+    for (width, height) in screens {
+      for zoom in [0.0, 0.5, 1.0] {
+        camera = Camera(Pose.at(grown.viewpoint(index)), width, height, zoom)
+        for corner in picture.scraps.flat_map(scrap => scrap.corners) {
+          seen = camera.project(Place.of(grown.place_of(index, corner)))
+          expect 0.0 <= seen.x <= width and 0.0 <= seen.y <= height
+        }
+      }
+    }
+  }
+}
