@@ -1,0 +1,84 @@
+// Fonts differ, so these tests count strokes. Across its middle, an I has one in any font.
+import test_tabs { BrowserTab, wait }
+import ../pixels { Screen }
+import ../rules/garden
+import ../rules/lettering { set_lines }
+import ../rules/link
+import ../rules/secret { Secret }
+import ../rules/stamps { Stamp }
+import ../samples { be_led_to, enter }
+
+with test_tabs
+
+fn strokes_by_line(message: Str) -> List<Int> {
+  tab = enter(Secret { seed: 2, clues: [], message })
+  tab.click("Lead me there")
+  expect test_tabs.becomes_true(25s, () => tab.is_visible("You’re standing exactly here."))
+  wait(1500ms)
+  screen = Screen(tab)
+  set_lines(message).map(line => screen.strokes_in(line))
+}
+
+test "every letter of a full message is painted, each on its own line" {
+  set_time_limit(180s)
+  counts = [3, 11, 1, 9, 12, 4]
+  message = counts.map(count => List.filled(count, "I").join(" ")).join("\n")
+  expect message.size == 79 and strokes_by_line(message) == counts
+}
+
+test "lines that wrap are painted too, even past the sixth" {
+  set_time_limit(180s)
+  strokes = strokes_by_line("I\nI\nI\nI\nI\n{"I ".repeat(35)}")
+  expect strokes.size > 6 and strokes.sum() == 40
+}
+
+// An em space is wider than it's estimated to be in any font, and would push both I's off the
+// paper.
+test "a line that's wider than its estimate is squeezed onto its paper" {
+  set_time_limit(180s)
+  expect strokes_by_line("I{"\u{2003}".repeat(8)}I") == [2]
+}
+
+// Sweeps a line's room, from its middle outward.
+fn has_ink(screen: Screen, line: Line) -> Bool {
+  for rise in 0..line.height() / 2 by 2 {
+    for across in 0..line.size by 5 {
+      for up in [line.up - rise, line.up + rise] {
+        if screen.has_ink_at(across + rise % 5, up) { return true }
+      }
+    }
+  }
+
+  false
+}
+
+// The preview shows each saved draft joined up at once, which is quicker than a walk.
+test "every character on a keyboard leaves ink, and so do some that aren't, but a space doesn't" {
+  set_time_limit(180s)
+  tab = samples.open_slowly("/")
+  characters = List.filled_by(95, code => Char(u8(32 + code))) + "éß¿’…Жωא♥".chars.list()
+  for batch in characters.chunks(6) {
+    message = batch.map(character => "{character}".repeat(8)).join("\n")
+    tab.store(:local, "draft", "\"{link.encode(Secret { seed: 2, clues: [], message })}\"")
+    wait(500ms)
+    screen = Screen(tab)
+    for index, line in set_lines(message) {
+      expect (batch[index], has_ink(screen, line)) == (batch[index], batch[index] != ' ')
+    }
+  }
+}
+
+test "on an upright phone, each of five clues is painted with its own strokes" {
+  set_time_limit(180s)
+  secret = Secret { seed: 7, clues: Stamp.all[..5].map(stamp => stamp.drawing()), message: "?" }
+  marks = garden.grow(secret).pictures.map(it => it.sheet.traces.flat_map(line => line.marks))
+  tab = enter(secret)
+  tab.resize(390, 800)
+  for clue in 0..5 {
+    be_led_to(tab, "Clue {clue + 1} of 5")
+    screen = Screen(tab)
+    for other in 0..5 {
+      expect marks[other].all(mark => screen.has_ink_at(mark.across, mark.up)) == (other == clue)
+    }
+  }
+}
