@@ -12,11 +12,15 @@ pub fn Screen.new(tab: BrowserTab, zoom: F64 = 1.0) -> Screen {
   Screen { tab, camera: Camera(Pose { east: 0.0, north: 0.0 }, box.width, box.height, zoom) }
 }
 
-pub fn Screen.has_ink_at(self, across: Int, up: Int) -> Bool {
+pub fn Screen.color_at(self, across: Int, up: Int) -> TestColor {
   x = @camera.width / 2.0 + F64(across) * @camera.focal / 1000.0
   y = @camera.horizon - F64(up) * @camera.focal / 1000.0
   expect 0.0 <= x < @camera.width and 0.0 <= y < @camera.height
-  color = @tab.color_at(css("canvas"), x, y)
+  @tab.color_at(css("canvas"), x, y)
+}
+
+pub fn Screen.has_ink_at(self, across: Int, up: Int) -> Bool {
+  color = @color_at(across, up)
   color.r > 200 and color.g > 190 and color.b > 180
 }
 

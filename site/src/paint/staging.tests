@@ -31,3 +31,28 @@ test "fireflies lead from the gate to the clue, and from there to the message" {
   expect ways[0] == (Pose.on(lawn.gate()), Pose.at(clue))
   expect ways[1] == (Pose.on(clue.spot), Pose.at(message)) and ways[2] is none
 }
+
+test "while a picture is admired the others dim, and they come back when the visitor leaves" {
+  grown = garden_of(1, 2)
+  admired = each(0..3)
+  visitor = near(grown, admired, 0.0, found: 3)
+  var shot = Shot { pose: visitor.pose }
+  shot.follow(grown, visitor, 1.0, false)
+  for picture in 0..3 {
+    look = shot.look(picture, Pose.at(grown.viewpoint(picture)))
+    expect (look.glow, look.opacity.round_to(2))
+      == if picture == admired { (1.0, 1.0) } else { (0.0, 0.2) }
+  }
+
+  shot.follow(grown, near(grown, admired, 50.0, found: 3), 1.0, false)
+  for picture in 0..3 { expect shot.look(picture, visitor.pose).opacity == 1.0 }
+}
+
+test "before its turn, a picture is never calm or lit, however near someone comes" (distance: u8) {
+  grown = garden_of(1, 2)
+  (found, picture) = each((0, 1), (0, 2), (1, 2))
+  var shot = Shot { pose: Hunt(grown).pose }
+  shot.follow(grown, near(grown, picture, F64(distance), found: found), 1.0, false)
+  look = shot.look(picture, Pose.at(grown.viewpoint(picture)))
+  expect look.stir >= 1.0 and look.glow == 0.0
+}
