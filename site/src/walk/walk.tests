@@ -121,3 +121,37 @@ test "D steps to the right, and pulling the lawn down walks forward" {
   tab.finger_up()
   expect tab.attribute(css(".visitor"), "transform") == "translate(160 920) rotate(0)"
 }
+
+// Hiding a tab takes the focus from its window, which then never hears that the key came up.
+test "held keys are let go when the window loses the focus, each time that it does" {
+  set_time_limit(180s)
+  tab = enter(proposal())
+  for (key, place) in [("d", "160 1100"), ("up", "160 940")] {
+    tab.key_down(key)
+    wait(500ms)
+    tab.hide()
+    tab.show()
+    wait(2s)
+    expect tab.attribute(css(".visitor"), "transform") == "translate({place}) rotate(0)"
+  }
+}
+
+test "a finger that was down when the window lost the focus doesn't hold the walker still" {
+  set_time_limit(180s)
+  tab = enter(proposal())
+  tab.finger_down(css("canvas"), 600.0, 400.0)
+  tab.hide()
+  tab.show()
+  be_led_to(tab, "Clue 1 of 2")
+}
+
+test "letting go of Command lets go of held keys, since a Mac won't report them" {
+  set_time_limit(180s)
+  tab = enter(proposal())
+  tab.key_down("d")
+  wait(500ms)
+  tab.key_down("meta")
+  tab.key_up("meta")
+  wait(2s)
+  expect tab.attribute(css(".visitor"), "transform") == "translate(160 1100) rotate(0)"
+}
