@@ -43,6 +43,14 @@ pub fn guidance(garden: Garden, hunt: Hunt) -> Guidance {
   }
 }
 
+// Until the message is found, the guide's words would be the same whatever the message was.
+pub proof fn gives_nothing_away(garden: Garden, other: Garden, hunt: Hunt) {
+  require identical(garden.grounds, other.grounds), hunt.found < garden.pictures.size
+  claim if guidance(garden, hunt) returns told {
+    if guidance(other, hunt) returns told_otherwise { told == told_otherwise }
+  }
+}
+
 fn warmth(pose: Pose, goal: Pose) -> Guidance {
   distance = pose.distance_to(goal)
   direction = direction_to(pose, goal)
