@@ -31,11 +31,15 @@ test "a code that was made by hand can't cause a panic" (clues: [u8], message: [
   _ = decode(codec.base64_url(sealed(body)))
 }
 
-// If this fails, links that people have already sent would open a different garden.
-test "a link that has been sent goes on giving the same garden" {
+fn sent() -> Secret {
   code = "AQAOAzIyvr5p0tJp_QAWeNp9Hn39ALS0Uir9AWJijo7SkZHS_f4Buretn4x4ZFFDOTY5Q1FkeIyfrbe6nrLF093g"
     + "3dPFsp6Kd2lfXF9pd4qe_QNIX5GoeEioLRAQLVwtLf3-_1pvw6ssIG1hcnJ5IG1lPyDwn5KNoMYg0Q"
-  grown = garden.grow(decode(code) else panic("the link should be readable"))
+  decode(code) else panic("the link should be readable")
+}
+
+// If this fails, links that people have already sent would open a different garden.
+test "a link that has been sent goes on giving the same garden" {
+  grown = garden.grow(sent())
   expect grown.message() == "Zoë, marry me? 💍"
 
   var places = ""
@@ -48,4 +52,37 @@ test "a link that has been sent goes on giving the same garden" {
   }
 
   expect crc.crc32(0, places) == 628223807
+}
+
+// The same goes for this, which also pins the viewpoints, the ink, the line breaks and the colors.
+test "links with any number of clues go on giving the same gardens" {
+  messages: List<Text> = [
+    "?",
+    "Sam,\n\nprom?",
+    "Will you, after 12 years of Mondays, fill my life with joy?",
+    "結".repeat(80),
+  ]
+  var all = ""
+  for index in 0..24 {
+    clues = List.filled_by(index % 6, i => sent().clues[i % 2])
+    grown = garden.grow(Secret { seed: u16(index * 2849), clues, message: messages[index / 6] })
+    for it in grown.grounds.features { all.add("{it.kind.name} {it.spot.east} {it.spot.north} ") }
+    for it in grown.grounds.viewpoints {
+      all.add("{it.spot.east} {it.spot.north} {it.heading.east} {it.heading.north} ")
+    }
+
+    for picture in grown.pictures {
+      for it in picture.sheet.lines { all.add("{it.text} {it.up} {it.width} {it.size} ") }
+      for it in picture.sheet.traces.flat_map(line => line.marks) {
+        all.add("{it.across} {it.up} ")
+      }
+
+      for scrap in picture.scraps {
+        all.add("{scrap.paper.name} {scrap.whim} ")
+        for it in scrap.corners { all.add("{it.mark.across} {it.mark.up} {it.depth} ") }
+      }
+    }
+  }
+
+  expect crc.crc32(0, all) == 696440493
 }
