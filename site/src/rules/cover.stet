@@ -14,6 +14,7 @@ pub spec fn winding(corners: [Mark], mark: Mark) -> Int {
 
 pub spec fn surrounds(corners: [Mark], mark: Mark) -> Bool { winding(corners, mark) != 0 }
 
+// How many of the outlines cover a mark.
 pub spec fn layers(outlines: [[Mark]], mark: Mark) -> Int {
   outlines.count(corners => surrounds(corners, mark))
 }
@@ -32,16 +33,17 @@ pub spec fn turn(a: Mark, b: Mark, c: Mark) -> Int {
   (b.across - a.across) * (c.up - a.up) - (b.up - a.up) * (c.across - a.across)
 }
 
-pub spec fn is_above(corner: Mark, mark: Mark) -> Int {
+pub spec fn one_if_above(corner: Mark, mark: Mark) -> Int {
   if corner.up > mark.up { 1 } else { 0 }
 }
 
+// Neighbors go along a shared edge in opposite ways, so in a sum only the outermost edges count.
 pub proof fn crossing_rules(from: Mark, to: Mark, mark: Mark) {
   claim crossing(from, to, mark) == -crossing(to, from, mark)
-  claim if is_above(from, mark) == is_above(to, mark) { crossing(from, to, mark) == 0 }
+  claim if one_if_above(from, mark) == one_if_above(to, mark) { crossing(from, to, mark) == 0 }
   claim if max(from.across, to.across) < mark.across { crossing(from, to, mark) == 0 }
   claim if min(from.across, to.across) > mark.across {
-    crossing(from, to, mark) == is_above(to, mark) - is_above(from, mark)
+    crossing(from, to, mark) == one_if_above(to, mark) - one_if_above(from, mark)
   }
 }
 
@@ -69,6 +71,8 @@ pub spec fn is_convex(a: Mark, b: Mark, c: Mark, d: Mark) -> Bool {
   turn(a, b, c) > 0 and turn(b, c, d) > 0 and turn(c, d, a) > 0 and turn(d, a, b) > 0
 }
 
+// Along either diagonal, the halves of a cell cover just what it covers, since none cancels
+// another.
 pub spec fn splits_cleanly(a: Mark, b: Mark, c: Mark, d: Mark, mark: Mark) -> Bool {
   0 <= winding([a, b, c, d], mark) <= 1
     and winding([a, b, c], mark) >= 0
@@ -85,7 +89,8 @@ pub proof fn convex_splits_cleanly(a: Mark, b: Mark, c: Mark, d: Mark, mark: Mar
   triangle_winds_once(b, c, d, mark)
   triangle_winds_once(c, d, a, mark)
   triangle_winds_once(d, a, b, mark)
-  crossing_rules(a, c, mark)
+
+  // The two halves are on opposite sides of their diagonal, so no mark is in both.
   prove not (is_left_of(a, c, mark) and is_left_of(c, a, mark))
 }
 

@@ -187,7 +187,6 @@ pub proof fn paper_never_blocks(
 
   mine = garden.viewpoint(own)
   prove scrap.is_in_wedge()
-  prove every corner in corners { corner.is_in_wedge() }
   prove every corner in corners { is_in_view(mine, average([garden.place_of(own, corner)])) } by {
     sight.hangs_in_view(mine, corner.mark, corner.depth)
   }

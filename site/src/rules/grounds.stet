@@ -156,8 +156,6 @@ pub proof fn nothing_tall_is_in_view(
   require feature.kind is :tree | :lamp, speck.parts > 0, is_in_view(viewpoint, speck)
   claim is_beyond(speck, feature.kind.spread, feature.spot)
 
-  prove feature.spares_view(viewpoint)
-  prove feature.kind.is_tall
   prove viewpoint.looks_past(feature.spot, feature.kind.spread)
 
   wall = headings.first_where(it => viewpoint.stops_short(feature.spot, feature.kind.spread, it))

@@ -1,7 +1,7 @@
 // Tears a sheet into small pieces, and throws away those that have no ink near them.
 import random { Rng }
 import ./cover {
-  convex_splits_cleanly, crossing, crossing_rules, is_above, is_convex, is_in_square, layers,
+  convex_splits_cleanly, crossing, crossing_rules, one_if_above, is_convex, is_in_square, layers,
   splits_cleanly, surrounds, winding,
 }
 import ./secret { Paper }
@@ -124,7 +124,7 @@ fn outlines(edit dice: Rng) -> List<List<Mark>> {
 spec fn layers_under(row: [Mark], count: Int, mark: Mark) -> Int {
   require 0 <= count < row.size
 
-  is_above(row[count], mark) - crossings(row, count, mark)
+  one_if_above(row[count], mark) - crossings(row, count, mark)
 }
 
 spec fn crossings(row: [Mark], count: Int, mark: Mark) -> Int {
@@ -139,13 +139,12 @@ spec fn crossings(row: [Mark], count: Int, mark: Mark) -> Int {
 
 proof fn row_is_passed_by(row: [Mark], count: Int, mark: Mark) {
   require 0 <= count < row.size
-  claim if every knot in row { is_above(knot, mark) == is_above(row[0], mark) } {
+  claim if every knot in row { one_if_above(knot, mark) == one_if_above(row[0], mark) } {
     crossings(row, count, mark) == 0
   }
 
   if count == 0 { return }
   row_is_passed_by(row, count - 1, mark)
-  crossing_rules(row[count - 1], row[count], mark)
 }
 
 fn strip(below: [Mark], above: [Mark], row: Int, edit dice: Rng) -> List<List<Mark>> {
@@ -183,7 +182,7 @@ fn strip(below: [Mark], above: [Mark], row: Int, edit dice: Rng) -> List<List<Ma
     if is_clear_of_edge(mark) {
       crossing(below[0], above[0], mark) == 0
         and crossing(below[columns], above[columns], mark)
-          == is_above(above[columns], mark) - is_above(below[columns], mark)
+          == one_if_above(above[columns], mark) - one_if_above(below[columns], mark)
     }
   } by {
     crossing_rules(below[0], above[0], mark)
