@@ -23,36 +23,58 @@ the next spot, which reads like a road sign: up is ahead. *Lead me there* does t
 
 ## The rules that it keeps
 
-The proofs are about the garden's model, in whole numbers and with the scraps at rest, and cover
-calls that return. All painting and all handling of input is only tested.
+The proofs are about the garden's model, with the scraps at rest, and cover calls that return. All
+painting and all handling of input is only tested. The tests of painting read the canvas's pixels.
 
 **Every scrap belongs to exactly one picture.**
-- Proved: each torn piece is hung once. From its own viewpoint, each of its corners is seen exactly
-  where it was torn from.
-- Only tested: the pieces cover all of a picture's ink, with no gap or overlap.
+- Proved: in a grown garden, a picture's scraps are the pieces torn from its sheet, each hung once.
+  From its own viewpoint, each corner is seen exactly where it was torn from. Tearing leaves no gap
+  or overlap, apart from the sheet's ragged edge, before the blank pieces are thrown away.
+- Checked on every call: each picture has at least one scrap.
+- Only tested: no piece that has some of a clue's ink is thrown away as blank.
+
+**Each clue is the picture that was drawn.**
+- Proved: the pictures are made from the clues in order, and keep as many strokes and dots as those.
+- Only tested: the dots keep their places, each arrow points at the next viewpoint, and each of five
+  clues is painted with its own strokes.
 
 **The message keeps every character that was typed.**
-- Proved: the lines of the last picture, joined up, are exactly the message.
-- Only tested: those lines fit on the paper and are painted in order, and a message that's too long
-  is refused and not cut.
+- Proved: the lines of the last picture, joined up, are exactly the message. Every place in a line's
+  room is on exactly one scrap, if it's inside the sheet's ragged edge.
+- Only tested: the lines do stay inside that edge, every line and every keyboard character is
+  painted, a line that's too wide is squeezed into its room, and a message that's too long is refused
+  and not cut. The tests see that a letter leaves ink, and not which letter it is.
 
 **Viewpoints are on walkable ground.**
-- Proved: each is inside the hedge, and clear of the pond, beds, trees and lamps. Walking never takes
-  anyone from walkable ground to anywhere else.
-- Only tested: a layout is always found, its gate is walkable, each viewpoint can be reached on
-  foot, and each arrow points at the next.
+- Proved: each is inside the hedge, and clear of the pond, beds, trees and lamps. So is the gate. A
+  walk starts on walkable ground, and no way of moving leaves it.
+- Only tested: a layout is always found, each viewpoint can be reached on foot, and held keys are let
+  go when the window loses the focus.
 
 **No other scraps block a picture.**
-- Proved: no corner of another picture's scraps is on a line of sight to a picture, out to the
-  greatest depth at which scraps hang. Other scraps can be seen behind it, and dim when it's found.
-- Only tested: the check that keeps trees and lamps out of the view. That every garden passes that
-  check is proved.
+- Proved: no part of another picture's scraps, at their corners or between them, is in a picture's
+  view, out to the greatest depth at which scraps hang. Nor is any of the room kept for a tree or a
+  lamp.
+- Only tested: other scraps, which can be seen behind a picture, dim when it's found.
+- Neither: trees are painted inside their room, and flowers below the view.
+
+**A picture fits the screen.**
+- Proved: at any zoom, on a canvas of 1 to 100,000 pixels each way, the camera's scale and horizon
+  leave room for a whole sheet.
+- Only tested: from its viewpoint, each scrap is then drawn on the canvas.
+- Neither: the panels stay clear of it. On a phone held sideways, the guide can overlap the bottom
+  of a long message, which it also shows in full.
+
+**The message stays hidden until its turn.**
+- Proved: until it's found, the guide's words don't depend on it. Each tick of a walk finds at most
+  the next picture, and only on that picture's spot.
+- Only tested: from its own spot, it's painted in pieces until the clues are found.
 
 **A shared link rebuilds the same garden.**
 - Proved: a link's code reads back as exactly the message, clues and seed that went into it. The
   garden is worked out from those alone.
-- Only tested: a link that's cut short or has a wrong letter is refused, and one old link still puts
-  every scrap in the same place.
+- Only tested: a link that's cut short or has a wrong letter is refused, and one old link and 24
+  other gardens still have every scrap in the same place.
 
 ## What the brief left open
 
@@ -67,7 +89,8 @@ calls that return. All painting and all handling of input is only tested.
 ## The code
 
 In site/src, rules/ has the model and its claims, with no vars or views. Start at garden.stet and
-sight.stet. paint/ draws a garden, maker/ is the sender's screen, and walk/ is the recipient's.
+sight.stet. cover.stet has only proofs. paint/ draws a garden, maker/ is the sender's screen, and
+walk/ is the recipient's.
 
 It uses Stet's look, icons, dialog, toasts, tooltips, sortable, undo and gestures. It leaves out
 widgets/shortcuts, which runs a command for each press where walking needs held keys, and
