@@ -194,5 +194,10 @@ proof fn is_as_long_as_its_shadow(east: Int, north: Int, along: Heading, length:
     (east * along.east + north * along.north, east * along.north - north * along.east)
   prove squared(ahead) + squared(right)
     == squared(heading_length) * (squared(east) + squared(north))
-  prove squared(ahead) > squared(length * heading_length)
+  squares_keep_order(length * heading_length, ahead)
+}
+
+proof fn squares_keep_order(small: Int, large: Int) {
+  require 0 <= small < large
+  claim squared(small) < squared(large)
 }
