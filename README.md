@@ -56,14 +56,14 @@ painting and all handling of input is only tested. The tests of painting read th
   view, out to the greatest depth at which scraps hang. Nor is any of the room kept for a tree or a
   lamp.
 - Only tested: other scraps, which can be seen behind a picture, dim when it's found.
-- Neither: trees are painted inside their room, and flowers below the view.
+- Not checked: that trees are painted inside their room, and flowers below the view.
 
 **A picture fits the screen.**
 - Proved: at any zoom, on a canvas of 1 to 100,000 pixels each way, the camera's scale and horizon
   leave room for a whole sheet.
 - Only tested: from its viewpoint, each scrap is then drawn on the canvas.
-- Neither: the panels stay clear of it. On a phone held sideways, the guide can overlap the bottom
-  of a long message, which it also shows in full.
+- Not checked: that the panels stay clear of it. On a phone held sideways, the guide can overlap the
+  bottom of a long message, which it also shows in full.
 
 **The message stays hidden until its turn.**
 - Proved: until it's found, the guide's words don't depend on it. Each tick of a walk finds at most
