@@ -53,19 +53,43 @@ fn has_ink(screen: Screen, line: Line) -> Bool {
 }
 
 // The preview shows each saved draft joined up at once, which is quicker than a walk.
+fn preview(tab: BrowserTab, message: Str) -> Screen {
+  tab.store(:local, "draft", "\"{link.encode(Secret { seed: 2, clues: [], message })}\"")
+  wait(500ms)
+  Screen(tab)
+}
+
 test "every character on a keyboard leaves ink, and so do some that aren't, but a space doesn't" {
   set_time_limit(180s)
   tab = samples.open_slowly("/")
   characters = List.filled_by(95, code => Char(u8(32 + code))) + "éß¿’…Жωא♥".chars.list()
   for batch in characters.chunks(6) {
     message = batch.map(character => "{character}".repeat(8)).join("\n")
-    tab.store(:local, "draft", "\"{link.encode(Secret { seed: 2, clues: [], message })}\"")
-    wait(500ms)
-    screen = Screen(tab)
+    screen = preview(tab, message)
     for index, line in set_lines(message) {
       expect (batch[index], has_ink(screen, line)) == (batch[index], batch[index] != ' ')
     }
   }
+}
+
+type Side = left | right
+
+// The halves of a line that have a run of ink which is too long to be anything but "███".
+fn sides_with_blocks(screen: Screen, line: Line) -> List<Side> {
+  Side.all.filter(side => {
+    sign = if side == :left { -1 } else { 1 }
+    List
+      .filled_by(12, i => screen.has_ink_at(sign * line.size * (3 + i) / 10, line.up))
+      .all(it => it)
+  })
+}
+
+test "an English sentence still reads from the left when it wraps before a Hebrew name" {
+  set_time_limit(180s)
+  message = "My dearest שרה, ███"
+  lines = set_lines(message)
+  expect lines[1].text == "שרה, ███"
+  expect sides_with_blocks(preview(samples.open_slowly("/"), message), lines[1]) == [:right]
 }
 
 test "on an upright phone, each of five clues is painted with its own strokes" {
