@@ -92,6 +92,22 @@ test "an English sentence still reads from the left when it wraps before a Hebre
   expect sides_with_blocks(preview(samples.open_slowly("/"), message), lines[1]) == [:right]
 }
 
+test "each typed line runs the way of its first letter, whatever its later rows begin with" {
+  set_time_limit(180s)
+  tab = samples.open_slowly("/")
+  scripts: List<(Text, Side)> = [("A", :right), ("א", :left), ("Ж", :right), ("ب", :left)]
+  for (first, first_end) in scripts {
+    for (second, second_end) in scripts {
+      for start in [first[..], second[..], "7"] {
+        message = [first, second].map(it => "({it.repeat(10)} {start.repeat(2)} ███").join("\n")
+        (screen, lines) = (preview(tab, message), set_lines(message))
+        ends = [1, 3].flat_map(row => sides_with_blocks(screen, lines[row]))
+        expect (message, ends) == (message, [first_end, second_end])
+      }
+    }
+  }
+}
+
 test "on an upright phone, each of five clues is painted with its own strokes" {
   set_time_limit(180s)
   secret = Secret { seed: 7, clues: Stamp.all[..5].map(stamp => stamp.drawing()), message: "?" }
