@@ -1,5 +1,6 @@
 // Prints a whole sheet once, out of sight. Each scrap then shows its own part of that print.
 import browser
+import ../rules/direction { Direction, direction_of }
 import ../rules/lettering { Line }
 import ../rules/sheet { Sheet, Trace, ink_width }
 import ../rules/sight { Mark, sheet_bottom, sheet_half_width, sheet_top }
@@ -20,7 +21,7 @@ pub fn print(sheet: Sheet) -> CanvasPattern {
   canvas = OffscreenCanvas(width, height)
   pen = canvas.get_context("2d") else panic("a new canvas has a 2D context")
   for traced in sheet.traces { print_trace(pen, traced) }
-  for line in sheet.lines { print_line(pen, line) }
+  for index, line in sheet.lines { print_line(pen, line, direction_of(sheet.lines, index)) }
   pen.create_pattern(canvas, "no-repeat") else panic("a canvas is always ready to use")
 }
 
@@ -42,15 +43,13 @@ fn print_trace(pen: OffscreenCanvasRenderingContext2D, traced: Trace) {
 }
 
 // The browser shapes a whole line at once, so joined and right-to-left scripts come out right.
-fn print_line(pen: OffscreenCanvasRenderingContext2D, line: Line) {
+fn print_line(pen: OffscreenCanvasRenderingContext2D, line: Line, direction: Direction?) {
   (x, y) = pixel_of(Mark { across: 0, up: line.up })
   pen.font = "italic bold {F64(line.size) * pixels_per_unit}px Georgia, 'Times New Roman', serif"
   pen.text_align = :center
   pen.text_baseline = :middle
   pen.fill_style = ink_color
-
-  // These marks let the line's own first letter decide which way it runs.
-  text = "\u{2068}{line.text.trim_end()}\u{2069}"
+  text = "{opening_mark(direction)}{line.text.trim_end()}\u{2069}"
 
   // A shadow, built up in layers, keeps a red heart from vanishing into red paper.
   pen.shadow_color = "#4a0626"
@@ -58,4 +57,11 @@ fn print_line(pen: OffscreenCanvasRenderingContext2D, line: Line) {
   for _ in 0..3 {
     pen.fill_text(text, x, y, max_width: F64(line.width) * pixels_per_unit)
   }
+}
+
+// These tell the browser which way text runs, up to the next U+2069.
+table opening_mark(direction: Direction?) -> Str {
+  some(:from_left)  => "\u{2066}"
+  some(:from_right) => "\u{2067}"
+  none              => "\u{2068}"
 }
