@@ -6,6 +6,7 @@ import ../rules/lettering { set_lines }
 import ../rules/link
 import ../rules/secret { Secret }
 import ../rules/stamps { Stamp }
+import ../rules/tearing { Piece }
 import ../samples { be_led_to, enter }
 
 with test_tabs
@@ -68,6 +69,20 @@ test "every character on a keyboard leaves ink, and so do some that aren't, but 
     screen = preview(tab, message)
     for index, line in set_lines(message) {
       expect (batch[index], has_ink(screen, line)) == (batch[index], batch[index] != ' ')
+    }
+  }
+}
+
+// The letter is read from one garden, and laid over another whose paper is torn close beside it.
+test "the tail of a j isn't torn off" {
+  set_time_limit(180s)
+  screen = preview(samples.open_slowly("/"), "j")
+  scraps = garden.grow(Secret { seed: 989, clues: [], message: "j" }).pictures[0].scraps
+  pieces =
+    scraps.map(it => Piece { corners: it.corners.map(corner => corner.mark), paper: it.paper })
+  for across in -60..0 by 3 {
+    for up in 200..260 by 6 {
+      if screen.has_ink_at(across, up) { expect pieces.any(it => tearing.covers(it, across, up)) }
     }
   }
 }
