@@ -87,6 +87,32 @@ test "the tail of a j isn't torn off" {
   }
 }
 
+// The places with ink on a frame that's just outside a line's room.
+fn spills(screen: Screen, line: Line) -> List<(Int, Int)> {
+  (side, rise) = (line.width / 2 + 4, line.height() / 2 + 4)
+  var frame = List<(Int, Int)>()
+  for across in -side..=side by 5 {
+    frame.extend([(across, line.up - rise), (across, line.up + rise)])
+  }
+
+  for up in line.up - rise..=line.up + rise by 5 { frame.extend([(-side, up), (side, up)]) }
+  frame.filter(((across, up)) => screen.has_ink_at(across, up))
+}
+
+test "ink stays in the room that's proved to have paper, however its letters lean or stack" {
+  set_time_limit(180s)
+  tab = samples.open_slowly("/")
+  letters: List<Text> = ["j", "f", "W", "ל", "غ", "⸻", "💍"]
+  accents: List<Text> = ["", "\u{302}\u{301}".repeat(3), "\u{323}\u{331}".repeat(3)]
+  for letter in letters {
+    for message in accents.map(it => letter + it) {
+      (screen, line) = (preview(tab, message), set_lines(message)[0])
+      expect has_ink(screen, line)
+      expect (message, spills(screen, line)) == (message, [])
+    }
+  }
+}
+
 type Side = left | right
 
 // The halves of a line that have a run of ink which is too long to be anything but "███".
