@@ -54,9 +54,27 @@ fn print_line(pen: OffscreenCanvasRenderingContext2D, line: Line, direction: Dir
   // A shadow, built up in layers, keeps a red heart from vanishing into red paper.
   pen.shadow_color = "#4a0626"
   pen.shadow_blur = F64(line.size) * 0.12
-  for _ in 0..3 {
-    pen.fill_text(text, x, y, max_width: F64(line.width) * pixels_per_unit)
-  }
+
+  // Only the line's room is sure to have paper, and a tail or an accent can reach past it.
+  ink = pen.measure_text(text)
+  (right, narrowing) = fitted(
+    max(ink.actual_bounding_box_left, ink.width / 2.0),
+    max(ink.actual_bounding_box_right, ink.width / 2.0),
+    line.width,
+  )
+  (down, shortening) =
+    fitted(ink.actual_bounding_box_ascent, ink.actual_bounding_box_descent, line.height())
+  pen.set_transform(narrowing, 0, 0, shortening, x + right, y + down)
+  for _ in 0..3 { pen.fill_text(text, 0, 0) }
+  pen.reset_transform()
+}
+
+// Ink reaches `before` and `after` pixels from the middle of its room. This is the least shift and
+// squeeze that bring it inside.
+fn fitted(before: F64, after: F64, room: Int) -> (F64, F64) {
+  half = F64(room) * pixels_per_unit / 2.0
+  scale = if before + after > 2.0 * half { 2.0 * half / (before + after) } else { 1.0 }
+  (max(0.0, before * scale - half) - max(0.0, after * scale - half), scale)
 }
 
 // These tell the browser which way text runs, up to the next U+2069.
