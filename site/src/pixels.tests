@@ -1,8 +1,9 @@
 // Reads a picture back from the canvas, for someone who is standing on its viewpoint.
-import test_tabs { BrowserTab, TestColor, css }
+import test_tabs { BoundingBox, BrowserTab, TestColor, css }
 import ./paint/camera { Camera }
 import ./rules/lettering { Line }
 import ./rules/pose { Pose }
+import ./rules/sheet { Sheet, ink_width }
 
 pub data Screen { tab: BrowserTab, camera: Camera }
 
@@ -34,4 +35,23 @@ pub fn Screen.strokes_in(self, line: Line) -> Int {
   }
 
   count
+}
+
+// Where a part of the sheet is in the window, given its middle and its size.
+fn Screen.box_at(self, across: Int, up: Int, width: Int, height: Int) -> BoundingBox {
+  (canvas, scale) = (@tab.bounding_box(css("canvas")), @camera.focal / 1000.0)
+  BoundingBox {
+    x: canvas.x + canvas.width / 2.0 + F64(across - width / 2) * scale,
+    y: canvas.y + @camera.horizon - F64(up + height / 2) * scale,
+    width: F64(width) * scale,
+    height: F64(height) * scale,
+  }
+}
+
+// Those of the things laid over the canvas that hide some of a sheet's ink.
+pub fn Screen.panels_over(self, sheet: Sheet) -> List<BoundingBox> {
+  marks = sheet.traces.flat_map(line => line.marks)
+  ink = sheet.lines.map(line => @box_at(0, line.up, line.width, line.height()))
+    + marks.map(mark => @box_at(mark.across, mark.up, ink_width, ink_width))
+  @tab.bounding_boxes(css("canvas ~ *")).filter(panel => ink.any(it => it.overlaps(panel)))
 }

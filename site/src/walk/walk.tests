@@ -1,7 +1,9 @@
 // In this garden the gate is at (0, -1100), and the viewpoints are at (272, -109), (-229, 651)
 // and (949, -488). The figures below were worked out from those by hand.
 import test_tabs { BrowserTab, becomes_true, css, wait }
+import ../pixels { Screen }
 import ../rules/pose { blend }
+import ../rules/stamps { Stamp }
 import ../samples { advice, be_led_to, enter, heading, proposal }
 
 with test_tabs
@@ -94,6 +96,15 @@ test "the map and the tray show only what's been found, and the tray leads back"
   tab.click("Go back to clue 1")
   expect becomes_true(10s, () => heading(tab) == "Clue 1 of 2")
   expect tab.texts(css(".stop")) == ["1"]
+}
+
+test "on a phone held sideways, the tray doesn't hide the top of a clue" {
+  set_time_limit(180s)
+  secret = Secret { ..proposal(), clues: List.filled(5, Stamp.cup.drawing()) }
+  tab = enter(secret)
+  tab.resize(568, 320)
+  be_led_to(tab, "Clue 1 of 5")
+  expect Screen(tab).panels_over(grow(secret).pictures[0].sheet) == []
 }
 
 test "the ring on the spot shows once it's near" {
