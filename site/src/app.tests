@@ -1,5 +1,8 @@
-import test_tabs { css }
-import ./rules/secret { Secret }
+import test_tabs { BoundingBox, BrowserTab, css }
+import ./pixels { Screen }
+import ./rules/garden { grow }
+import ./rules/secret { Dot, Drawing, Secret, Stroke }
+import ./rules/sheet { Sheet }
 import ./samples { open_slowly, proposal }
 
 with test_tabs
@@ -24,4 +27,68 @@ test "random use of either screen breaks nothing" {
   tab = open_slowly(if each(true, false) { "/" } else { "/#{link.encode(proposal())}" })
   tab.resize(400, 700)
   tab.run_random_steps(30)
+}
+
+const widths = [320, 390, 480, 568, 667, 768, 844, 1024, 1280]
+const heights = [320, 390, 480, 568, 667, 800, 1024]
+
+// Its clues reach each corner of the pad, and its message is as wide and as tall as any can be.
+fn largest_secret() -> Secret {
+  edge: List<(u8, u8)> = [(0, 0), (120, 0), (239, 0), (239, 120), (239, 239), (0, 239), (0, 120)]
+  clue = Drawing { strokes: [Stroke { paper: :fern, dots: edge.map(((x, y)) => Dot { x, y }) }] }
+  long = "💍".repeat(18)
+  Secret { seed: 7, clues: List.filled(5, clue), message: "{long}\n\n{"\n {long}".repeat(3)}" }
+}
+
+fn open_as_draft(secret: Secret) -> BrowserTab {
+  tab = open_slowly("/")
+  tab.store(:local, "draft", "\"{link.encode(secret)}\"")
+  tab
+}
+
+fn holds(outer: BoundingBox, inner: BoundingBox) -> Bool {
+  outer.x <= inner.x
+    and inner.x + inner.width <= outer.x + outer.width
+    and outer.y <= inner.y
+    and inner.y + inner.height <= outer.y + outer.height
+}
+
+// The picture is clear, and that isn't because the controls have been crushed or pushed away.
+fn expect_clear_in_any_window(tab: BrowserTab, sheet: Sheet) {
+  for width in widths {
+    for height in heights {
+      tab.resize(width, height)
+      expect (width, height, Screen(tab).panels_over(sheet)) == (width, height, [])
+      (canvas, panels) = (tab.bounding_box(css("canvas")), tab.bounding_boxes(css("canvas ~ *")))
+      unusable = tab.bounding_boxes(css("canvas ~ * :is(a, button)")).filter(control => {
+        min(control.width, control.height) < 20.0
+          or not holds(canvas, control)
+          or panels.count(panel => panel.overlaps(control)) > 1
+          or not panels.any(panel => holds(panel, control))
+      })
+
+      expect (width, height, unusable) == (width, height, [])
+    }
+  }
+}
+
+test "in a window of any shape, nothing covers a picture in the preview" {
+  set_time_limit(180s)
+  tab = open_as_draft(largest_secret())
+  pictures = grow(largest_secret()).pictures
+  expect_clear_in_any_window(tab, pictures[5].sheet)
+  tab.click("Clue 1")
+  expect_clear_in_any_window(tab, pictures[0].sheet)
+}
+
+test "in a window of any shape, nothing covers a picture on a walk" {
+  set_time_limit(180s)
+  tab = open_as_draft(largest_secret())
+  pictures = grow(largest_secret()).pictures
+  for control in ["Try the walk", "Step into the garden"] { tab.click(control) }
+  for clue in 1..=5 { samples.be_led_to(tab, "Clue {clue} of 5") }
+  expect_clear_in_any_window(tab, Sheet { traces: pictures.flat_map(it => it.sheet.traces) })
+  tab.click("Lead me there")
+  expect test_tabs.becomes_true(25s, () => tab.is_visible("You’re standing exactly here."))
+  expect_clear_in_any_window(tab, pictures[5].sheet)
 }
