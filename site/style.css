@@ -42,6 +42,18 @@ h1 { font-style: italic; font-weight: 400; letter-spacing: 0; }
   background: rgb(19 16 44 / 0.88);
 }
 
+/* A stage is a canvas with panels over it. They have to keep to the margins that the camera leaves
+   beside, above and below a picture's ink, so these figures follow paint/camera.stet. */
+.stage { container-type: size; }
+.stage > * {
+  --focal: min(93cqh, 104cqw);
+  --beside: calc(50cqw - 0.42 * var(--focal));
+  --above: calc(33cqh - 0.28 * var(--focal));
+  --below: calc(67cqh - 0.46 * var(--focal));
+  --corner: max(var(--beside), var(--above));
+  --edge: min(0.75rem, 0.1 * var(--corner));
+}
+
 .heading {
   display: flex;
   align-items: baseline;

@@ -1,8 +1,9 @@
 .plan {
   position: absolute;
-  top: 0.75rem;
-  right: 0.75rem;
+  top: var(--edge);
+  right: var(--edge);
   width: clamp(5rem, 18vmin, 10rem);
+  max-width: calc(var(--corner) - var(--edge));
   pointer-events: none;
 }
 

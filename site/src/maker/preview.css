@@ -18,7 +18,7 @@ small { color: var(--soft); }
 div { display: grid; }
 
 @media (width < 50rem) {
-  figure { order: -1; height: min(95vw, 55dvh); }
+  figure { order: -1; height: clamp(15rem, 55dvh, 78vw); }
   figcaption { bottom: 0.4rem; padding-block: 0.25rem; padding-right: 0.3rem; }
   strong { font-size: 0.9rem; }
 }

@@ -44,7 +44,7 @@ pub view Preview(secret: Secret, picture: Int, children: view()) {
     }
   }
 
-  <figure>
+  <figure class="stage">
     <canvas id="preview" role="img" aria-label="A preview of your garden"></canvas>
     <Plan grounds={@garden.grounds} known={@garden.pictures.size} visitor={@pose}/>
     <figcaption class="glass">

@@ -5,41 +5,45 @@ canvas:active { cursor: grabbing; }
 
 nav {
   position: absolute;
-  top: 0.75rem;
-  left: 0.75rem;
+  top: var(--edge);
+  left: var(--edge);
   display: flex;
   align-items: center;
   gap: 0.15rem;
-  padding: 0.3rem;
+  max-width: 67cqw;
+  padding: calc(0.4 * var(--edge));
+}
+nav > :global(*) {
+  flex: 0 1 auto;
+  /* Eight of these fit above the guide, in one column or else in two. */
+  width: min(2.5rem, 0.7 * var(--corner), max(8cqh, 0.36 * var(--corner)));
+  min-width: 0;
+  height: auto;
+  min-height: 0;
+  aspect-ratio: 1;
+  padding: 0.2rem;
 }
 nav button[aria-pressed] { background: none; color: var(--soft); }
 
-.back { position: absolute; top: 4.5rem; left: 0.75rem; }
+.back span { display: none; }
 
-.find {
-  display: grid;
-  place-items: center;
-  width: min(2.5rem, 9vw);
-  height: min(2.5rem, 9vw);
-  min-height: 0;
-  padding: 0.2rem;
-  color: var(--gold);
-  font-size: 1.2rem;
-}
+.find { display: grid; place-items: center; color: var(--gold); font-size: 1.2rem; line-height: 0; }
 .find :global(svg) { width: 100%; height: 100%; }
 .unfound { scale: 0.75; border: 1px dashed; border-radius: 50%; color: var(--soft); }
 
 .guide {
+  --lift: max(1rem, env(safe-area-inset-bottom));
   position: absolute;
-  inset: auto 0.75rem max(1rem, env(safe-area-inset-bottom));
+  inset: auto 0.75rem var(--lift);
   display: flex;
   align-items: center;
   gap: 0.75rem 1.5rem;
   max-width: 37rem;
+  max-height: calc(var(--below) - var(--lift));
   margin-inline: auto;
   padding: 0.75rem 1rem 0.75rem 1.25rem;
 }
-.guide div { flex: 1; min-width: 0; }
+.guide div { flex: 1; align-self: stretch; min-width: 0; overflow-y: auto; }
 .guide h1 { margin: 0; font-size: 1.35rem; overflow-wrap: anywhere; }
 .guide p { margin: 0; color: var(--soft); }
 
@@ -58,11 +62,21 @@ nav button[aria-pressed] { background: none; color: var(--soft); }
 }
 .welcome button { width: 100%; min-height: 2.75rem; }
 
-@media (width < 34rem) {
+/* From here on, there's more room beside a picture than above it. */
+@media (aspect-ratio > 12 / 13) {
+  nav { flex-wrap: wrap; max-width: calc(var(--beside) - var(--edge)); }
+}
+
+@media (width > 60rem) and (aspect-ratio > 5 / 4) {
+  .back { width: auto; aspect-ratio: auto; padding: 0.5rem; }
+  .back span { display: inline; }
+}
+
+@media (width < 34rem) and (aspect-ratio < 3 / 4) {
   .guide { flex-direction: column; align-items: stretch; text-align: center; }
 }
 
 @media (height < 30rem) {
-  .guide { bottom: 0.35rem; padding-block: 0.35rem; }
+  .guide { --lift: 0.35rem; padding-block: 0.35rem; }
   .guide h1 { font-size: 1.05rem; }
 }

@@ -82,7 +82,12 @@ pub view Walk(secret: Secret, is_own: Bool) {
     }
   }
 
-  <main class="walk dark" tabindex="-1" on.keydown={press_key(event)} on.keyup={release_key(event)}>
+  <main
+    class="walk stage dark"
+    tabindex="-1"
+    on.keydown={press_key(event)}
+    on.keyup={release_key(event)}
+  >
     <canvas
       role="img"
       aria-label="A garden of hanging scraps"
@@ -109,10 +114,12 @@ pub view Walk(secret: Secret, is_own: Bool) {
         >
           <Icon name={if chime.is_on { icons.volume_2 } else { icons.volume_x }}/>
         </button>
+        if is_own {
+          <a class="back button ghost" href="#" aria-label="Back to editing">
+            <Icon name={icons.pencil}/><span>"Back to editing"</span>
+          </a>
+        }
       </nav>
-      if is_own {
-        <a class="back button glass" href="#"><Icon name={icons.pencil}/>"Back to editing"</a>
-      }
       <Guide garden={@garden} hunt={@hunt} on.lead={@hunt.visit(@garden, @hunt.found)}/>
     } else {
       <Welcome picture_count={@garden.pictures.size} on.enter={@has_entered = true}/>
