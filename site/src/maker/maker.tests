@@ -76,3 +76,11 @@ test "the preview opens on confetti, gathers it, and counts the scraps" {
   scraps = garden.grow(shared_secret(tab)).pictures.flat_map(picture => picture.scraps)
   expect tab.is_visible("{scraps.size.with_commas()} scraps hang in this garden")
 }
+
+test "a box that holds only a pasted zero-width space has no message to send" {
+  set_time_limit(180s)
+  tab = open_slowly("/")
+  tab.type("Your message", "")
+  tab.paste("Your message", "\u{200B}")
+  expect tab.texts(css(".alert")) == ["Write a message to hide."]
+}
