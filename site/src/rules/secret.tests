@@ -19,3 +19,15 @@ test "there are up to five clues, and none is blank or overfull" {
   crowded = Drawing { strokes: List.filled(301, dot.strokes[0]) }
   expect problem_with("Hi", clues: [crowded]) == :too_much_ink
 }
+
+// These are spaces, joiners, direction marks, fillers, selectors, tags and controls.
+const unseen = " \t\u{A0}\u{3000}\u{200B}\u{200D}\u{2060}\u{FEFF}\u{AD}\u{200E}\u{202E}\u{2066}"
+  + "\u{3164}\u{115F}\u{2800}\u{FE0F}\u{E0041}\u{0}\u{7F}"
+
+test "a message is blank exactly when none of its characters shows" (picks: [u8], place: u8) {
+  choices = unseen.chars.list()
+  var typed = picks[..min(picks.size, 79)].map(pick => "{choices[pick % choices.size]}")
+  expect problem_with(typed.join("")) == :no_message
+  typed.insert(place % (typed.size + 1), each(".", "א", "⠁", "💍"))
+  expect problem_with(typed.join("")) is none
+}
