@@ -48,10 +48,19 @@ pub fn Drawing.dot_count(self) -> Int { @strokes.sum(stroke => stroke.dots.size)
 // An emoji, or a letter with its accents, counts as one.
 pub fn character_count(text: Str) -> Int { unicode.graphemes(text).list().size }
 
+const blank_braille = '\u{2800}'
+
+fn is_unseen(character: Char) -> Bool {
+  character.is_space()
+    or unicode.is_default_ignorable(character)
+    or unicode.category(character) == :control
+    or character == blank_braille
+}
+
 // A message is never trimmed to fit.
 pub fn message_problem(message: Str) -> Problem? {
   excess = character_count(message) - most_characters
-  if unicode.trim(message).is_empty() { return :no_message }
+  if unicode.trim_where(message, is_unseen).is_empty() { return :no_message }
   if excess > 0 { return :too_long(excess) }
   if message.bytes.count(byte => byte == '\n') >= most_lines { return :too_many_lines }
   none
