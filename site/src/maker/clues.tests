@@ -46,6 +46,18 @@ test "a second finger adds nothing, and an interrupted stroke is kept" {
     == [stroke_of(:rose, [(20, 20), (100, 20)]), stroke_of(:rose, [(50, 50)])]
 }
 
+test "a stroke is saved if the window loses the focus partway through it" {
+  set_time_limit(180s)
+  tab = open_slowly("/")
+  tab.click("Clear the pad")
+  tab.finger_down(css(".pad"), 20.0, 20.0)
+  tab.finger_move(css(".pad"), 100.0, 20.0)
+  tab.hide()
+  tab.show()
+  tab.reload()
+  expect tab.count(css(".pad .ink")) == 1
+}
+
 test "stamping and removing can be undone and redone, and what's undone is saved" {
   set_time_limit(180s)
   tab = open_slowly("/")
