@@ -58,6 +58,30 @@ test "a stroke is saved if the window loses the focus partway through it" {
   expect tab.count(css(".pad .ink")) == 1
 }
 
+type Ending = lifted | canceled | unfocused
+
+test "however strokes end, each is in the link once, and the pad takes the next" {
+  set_time_limit(180s)
+  tab = open_slowly("/")
+  tab.click("Clear the pad")
+  for index, ending in [each(Ending.all), each(Ending.all)] {
+    tab.finger_down(css(".pad"), 20.0, 20.0 + 50.0 * F64(index), finger: index + 1)
+    tab.finger_move(css(".pad"), 100.0, 20.0, finger: index + 1)
+    match ending {
+      :lifted => tab.finger_up(finger: index + 1)
+      :canceled => tab.cancel_touch()
+      :unfocused => {
+        tab.hide()
+        tab.show()
+      }
+    }
+  }
+
+  expect tab.count(css(".pad .ink")) == 2
+  expect shared_secret(tab).clues[0].strokes
+    == [stroke_of(:rose, [(20, 20), (100, 20)]), stroke_of(:rose, [(20, 70), (100, 20)])]
+}
+
 test "stamping and removing can be undone and redone, and what's undone is saved" {
   set_time_limit(180s)
   tab = open_slowly("/")
