@@ -33,6 +33,14 @@ pub view Pad(drawing: Drawing, paper: Paper, on.stroke: Stroke) {
     if @unfinished.take() is some(it) { on.stroke(it.stroke) }
   }
 
+  // A pointer that's lifted in another window is never reported.
+  task let_go {
+    loop {
+      await Window.wait_for(["blur"])
+      if @unfinished.take() is some(it) { await on.stroke(it.stroke) }
+    }
+  }
+
   <svg
     class="pad"
     viewBox="0 0 {pad_size} {pad_size}"
