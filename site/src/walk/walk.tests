@@ -166,3 +166,12 @@ test "letting go of Command lets go of held keys, since a Mac won't report them"
   wait(2s)
   expect tab.attribute(css(".visitor"), "transform") == "translate(160 1100) rotate(0)"
 }
+
+test "someone who is holding W keeps walking after a tap on the up arrow" {
+  set_time_limit(180s)
+  tab = enter(proposal())
+  tab.key_down("w")
+  tab.press("up")
+  wait(500ms)
+  expect tab.attribute(css(".visitor"), "transform") == "translate(0 940) rotate(0)"
+}
