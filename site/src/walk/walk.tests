@@ -175,3 +175,20 @@ test "someone who is holding W keeps walking after a tap on the up arrow" {
   wait(500ms)
   expect tab.attribute(css(".visitor"), "transform") == "translate(0 940) rotate(0)"
 }
+
+test "each key works until it's let go, whatever other key comes and goes" {
+  set_time_limit(180s)
+  tab = enter(proposal())
+  tab.resize(400, 300)
+  names: List<Text> = ["up", "down", "w", "s", "a", "d", "left", "right"]
+  for held in names {
+    tab.key_down(held)
+    for tapped in names.filter(name => name != held) + [held] {
+      before = tab.attribute(css(".visitor"), "transform")
+      if tapped == held { tab.key_up(held) } else { tab.press(tapped) }
+      wait(500ms)
+      has_moved = tab.attribute(css(".visitor"), "transform") != before
+      expect (held, tapped, has_moved) == (held, tapped, tapped != held)
+    }
+  }
+}
