@@ -13,7 +13,8 @@ pub table move_for(code: Str) -> Move? {
   else                  => none
 }
 
-pub fn steering(held: [Move], is_touching: Bool) -> Steering {
+pub fn steering(codes: [Text], is_touching: Bool) -> Steering {
+  held = codes.filter_map(code => move_for(code))
   Steering {
     forward: balance(held, :forward, :back),
     right: balance(held, :right, :left),

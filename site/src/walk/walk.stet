@@ -14,7 +14,7 @@ import ../rules/guide
 import ../rules/hunt { Hunt }
 import ../rules/secret { Drawing, Secret }
 import ./chime
-import ./keys { Move }
+import ./keys
 
 // A drag from the top of the screen to the bottom walks this many centimeters.
 const full_drag = 900.0
@@ -26,7 +26,7 @@ pub view Walk(secret: Secret, is_own: Bool) {
   live garden = grow(secret)
   var hunt = Hunt(@garden)
   var shot = Shot { pose: @hunt.pose }
-  var held_keys = List<Move>()
+  var held_keys = List<Text>()
   var pointers = Pointers()
   var has_entered = false
 
@@ -46,15 +46,14 @@ pub view Walk(secret: Secret, is_own: Bool) {
   }
 
   fn press_key(event: KeyEvent) {
-    move = keys.move_for(event.code) else return
-    if event.ctrl or event.meta or event.alt { return }
+    if keys.move_for(event.code) is none or event.ctrl or event.meta or event.alt { return }
     event.prevent_default()
-    if not @held_keys.has(move) { @held_keys.push(move) }
+    if not @held_keys.has(event.code) { @held_keys.push(event.code) }
   }
 
   // A Mac doesn't report keys that are let go while Command is down.
   fn release_key(event: KeyEvent) {
-    @held_keys.retain(move => keys.move_for(event.code) != move and event.key != "Meta")
+    @held_keys.retain(code => code != event.code and event.key != "Meta")
   }
 
   fn camera_for(event: PointerEvent) -> Camera {
