@@ -84,3 +84,12 @@ test "a box that holds only a pasted zero-width space has no message to send" {
   tab.paste("Your message", "\u{200B}")
   expect tab.texts(css(".alert")) == ["Write a message to hide."]
 }
+
+test "on a small laptop, a ready-made clue can be seen when Tab reaches it" {
+  set_time_limit(180s)
+  tab = open_slowly("/")
+  tab.resize(1280, 650)
+  tab.press_in("Remove this clue", "tab")
+  expect not tab.bounding_box(css(".stamps :focus"))
+    .overlaps(tab.bounding_box(css(".panel > footer")))
+}
