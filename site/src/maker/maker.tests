@@ -93,3 +93,17 @@ test "on a small laptop, a ready-made clue can be seen when Tab reaches it" {
   expect not tab.bounding_box(css(".stamps :focus"))
     .overlaps(tab.bounding_box(css(".panel > footer")))
 }
+
+test "no control that Tab reaches is left behind the footer" {
+  set_time_limit(180s)
+  tab = open_slowly("/")
+  (width, height) = each((820, 400), (820, 560), (820, 690), (390, 660), (568, 320))
+  tab.resize(width, height)
+  for _ in 0..40 {
+    tab.press("tab")
+    if tab.is_focused("Try the walk") { break }
+    expect not tab.bounding_box(css(":focus")).overlaps(tab.bounding_box(css(".panel > footer")))
+  }
+
+  expect tab.is_focused("Try the walk")
+}
