@@ -30,6 +30,9 @@ textarea {
 }
 .panel > footer > :not(dialog) { flex: 1; min-height: 2.75rem; }
 
+/* Whatever takes the focus is scrolled clear of the footer. */
+.panel :global(section *) { scroll-margin-bottom: 5.5rem; }
+
 input { width: 100%; margin-top: 1rem; }
 
 @media (width < 50rem) {
