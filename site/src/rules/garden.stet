@@ -139,8 +139,19 @@ fn hang(piece: Piece, edit dice: Rng) -> Scrap {
   Scrap { corners, paper: piece.paper, whim: dice.below(1000) }
 }
 
-// A scrap belongs to exactly one picture. From that picture's viewpoint, each of its corners is
-// seen where it was torn from, and from any other, it's on no line of sight to the sheet.
+// From a picture's viewpoint, each corner of its scraps is seen where it was torn from.
+pub proof fn joins_up(garden: Garden, own: Int, scrap: Scrap, corner: Corner) {
+  require 0 <= own < garden.pictures.size
+  require garden.pictures[own].scraps.has(scrap), scrap.corners.has(corner)
+  claim appears_on(garden.viewpoint(own), garden.place_of(own, corner), corner.mark)
+
+  prove scrap.is_in_wedge()
+  prove corner.is_in_wedge()
+
+  sight.lines_up(garden.viewpoint(own), corner.mark, corner.depth)
+}
+
+// From any other viewpoint, it's on no line of sight to the sheet.
 pub proof fn belongs_to_one_picture(
   garden: Garden,
   own: Int,
@@ -153,14 +164,12 @@ pub proof fn belongs_to_one_picture(
   require 0 <= own < garden.pictures.size, 0 <= other < garden.pictures.size, own != other
   require garden.pictures[own].scraps.has(scrap), scrap.corners.has(corner)
   require mark.is_on_sheet(), 0 <= depth <= farthest_depth
-  claim appears_on(garden.viewpoint(own), garden.place_of(own, corner), corner.mark)
   claim garden.place_of(own, corner) != garden.viewpoint(other).point_at(mark, depth)
 
   prove scrap.is_in_wedge()
   prove corner.is_in_wedge()
 
   (mine, theirs) = (garden.viewpoint(own), garden.viewpoint(other))
-  sight.lines_up(mine, corner.mark, corner.depth)
   if own < other {
     never_blocks(mine, corner.mark, corner.depth, theirs, mark, depth)
   } else {
