@@ -37,7 +37,7 @@ pub view Pad(drawing: Drawing, paper: Paper, on.stroke: Stroke) {
   task let_go {
     loop {
       await Window.wait_for(["blur"])
-      if @unfinished.take() is some(it) { await on.stroke(it.stroke) }
+      if @unfinished.take() is some(it) { on.stroke(it.stroke) }
     }
   }
 
