@@ -99,18 +99,32 @@ fn paint_tree(pen: Pen, whim: Int) {
   pen.quadratic_curve_to(0, 130, 55, 290)
   pen.bezier_curve_to(6, 170, 6, 50, 24, 0)
   pen.fill()
-
-  // Each layer of foliage is smaller, higher and lighter, and all stay within the tree's spread.
   colors = if whim % 2 == 0 { blossom } else { leaves }
-  for layer, color in colors {
+  for clump in foliage(whim) {
+    disc(pen, clump.x, clump.y, clump.radius, colors[clump.layer])
+  }
+}
+
+data Clump { layer: Int, x: F64, y: F64, radius: F64 }
+
+// Each layer is smaller, higher and lighter, and all stay within the tree's spread.
+fn foliage(whim: Int) -> List<Clump> {
+  var clumps = List<Clump>()
+  for layer in 0..leaves.size {
     size = 56.0 - 12.0 * F64(layer)
     for clump in 0..16 {
       angle = F64(clump) * 2.4 + F64(whim + layer)
       distance = (F64(Kind.tree.spread) - 58.0) * (F64(clump) / 15.0).sqrt()
-      y = 335.0 + 17.0 * F64(layer) + 0.72 * distance * angle.sin()
-      disc(pen, distance * angle.cos(), y, size * (0.6 + 0.4 * scatter(clump, whim + layer)), color)
+      clumps.push(Clump {
+        layer,
+        x: distance * angle.cos(),
+        y: 335.0 + 17.0 * F64(layer) + 0.72 * distance * angle.sin(),
+        radius: size * (0.6 + 0.4 * scatter(clump, whim + layer)),
+      })
     }
   }
+
+  clumps
 }
 
 fn paint_lamp(pen: Pen) {
@@ -122,15 +136,17 @@ fn paint_lamp(pen: Pen) {
   disc(pen, 0.0, 215.0, 14.0, "#ffecc2")
 }
 
+const petal_corners = [(4.0, 7.0), (2.0, 3.5), (0.0, 7.5), (-2.0, 3.5), (-4.0, 7.0)]
+
+fn stem_height(whim: Int) -> F64 { 28.0 + 26.0 * scatter(whim, 11) }
+
 fn paint_flower(pen: Pen, whim: Int, seconds: F64) {
-  (x, y) = (2.5 * (seconds + F64(whim)).sin(), 28.0 + 26.0 * scatter(whim, 11))
+  (x, y) = (2.5 * (seconds + F64(whim)).sin(), stem_height(whim))
   paint_leaf(pen, x, y, 7.0, leaves[2 + whim % 2])
   pen.fill_style = petals[whim % petals.size]
   pen.begin_path()
   pen.arc(x, y, 4.5, tau / 2.0, tau)
-  for (right, up) in [(4.0, 7.0), (2.0, 3.5), (0.0, 7.5), (-2.0, 3.5), (-4.0, 7.0)] {
-    pen.line_to(x + right, y + up)
-  }
+  for (right, up) in petal_corners { pen.line_to(x + right, y + up) }
 
   pen.fill()
 }
