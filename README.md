@@ -42,8 +42,9 @@ painting and all handling of input is only tested. The tests of painting read th
 - Proved: the lines of the last picture, joined up, are exactly the message. Every place in a line's
   room is on exactly one scrap, if it's inside the sheet's ragged edge.
 - Only tested: the lines do stay inside that edge, every line and every keyboard character is
-  painted, a line that's too wide is squeezed into its room, and a message that's too long is refused
-  and not cut. The tests see that a letter leaves ink, and not which letter it is.
+  painted, ink that's too wide or tall is squeezed into its room, and a line that wraps keeps its
+  direction. A message that's too long is refused and not cut, and so is one with nothing to see. The
+  tests see that a letter leaves ink, and not which letter it is.
 
 **Viewpoints are on walkable ground.**
 - Proved: each is inside the hedge, and clear of the pond, beds, trees and lamps. So is the gate. A
@@ -55,15 +56,16 @@ painting and all handling of input is only tested. The tests of painting read th
 - Proved: no part of another picture's scraps, at their corners or between them, is in a picture's
   view, out to the greatest depth at which scraps hang. Nor is any of the room kept for a tree or a
   lamp.
-- Only tested: other scraps, which can be seen behind a picture, dim when it's found.
-- Not checked: that trees are painted inside their room, and flowers below the view.
+- Only tested: other scraps, which can be seen behind a picture, dim when it's found. The shapes of
+  foliage, flowers and the hedge stay out of its view.
+- Not checked: trunks, lamps as they're painted, and scraps as they sway. A lamp's glow is wider than
+  its room, and fireflies can pass in front of a picture.
 
 **A picture fits the screen.**
 - Proved: at any zoom, on a canvas of 1 to 100,000 pixels each way, the camera's scale and horizon
   leave room for a whole sheet.
-- Only tested: from its viewpoint, each scrap is then drawn on the canvas.
-- Not checked: that the panels stay clear of it. On a phone held sideways, the guide can overlap the
-  bottom of a long message, which it also shows in full.
+- Only tested: from its viewpoint, each scrap is then drawn on the canvas. No panel covers its ink, in
+  windows from 320 by 320 to 1280 by 1024, though one can overlap the blank edge of its paper.
 
 **The message stays hidden until its turn.**
 - Proved: until it's found, the guide's words don't depend on it. Each tick of a walk finds at most
@@ -72,9 +74,9 @@ painting and all handling of input is only tested. The tests of painting read th
 
 **A shared link rebuilds the same garden.**
 - Proved: a link's code reads back as exactly the message, clues and seed that went into it. The
-  garden is worked out from those alone.
-- Only tested: a link that's cut short or has a wrong letter is refused, and one old link and 24
-  other gardens still have every scrap in the same place.
+  compiler checks that the garden is worked out from those alone.
+- Only tested: a link that's cut short, or has a wrong letter that changes what it holds, is refused.
+  One old link and 24 other gardens still have every scrap in the same place.
 
 ## What the brief left open
 
@@ -82,6 +84,8 @@ painting and all handling of input is only tested. The tests of painting read th
   that nobody stumbles on the message. A reload starts the walk again.
 - Someone who stops within about a meter of the spot is eased onto it, and turned to the picture.
 - The scraps are the same on every device, but the letters on them are in that device's fonts.
+- Each line that's typed runs the way of its first letter, as it does in the box.
+- Drawing needs a pointer. With only a keyboard, the clues are the ready-made ones.
 - A link isn't encrypted. Anyone who has it can walk the garden, or decode it.
 - A clue holds 300 points, counted after its lines are thinned, so that links stay short.
 - If a device asks for less motion, the breeze, the lights and the preview's camera hold still.
