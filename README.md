@@ -43,8 +43,8 @@ painting and all handling of input is only tested. The tests of painting read th
   room is on exactly one scrap, if it's inside the sheet's ragged edge.
 - Only tested: the lines do stay inside that edge, every line and every keyboard character is
   painted, ink that's too wide or tall is squeezed into its room, and a line that wraps keeps its
-  direction. A message that's too long is refused and not cut, and so is one with nothing to see. The
-  tests see that a letter leaves ink, and not which letter it is.
+  direction. A message with nothing to see is refused, and one that's too long is refused and not
+  cut. The tests see that a letter leaves ink, and not which letter it is.
 
 **Viewpoints are on walkable ground.**
 - Proved: each is inside the hedge, and clear of the pond, beds, trees and lamps. So is the gate. A
@@ -84,7 +84,8 @@ painting and all handling of input is only tested. The tests of painting read th
   that nobody stumbles on the message. A reload starts the walk again.
 - Someone who stops within about a meter of the spot is eased onto it, and turned to the picture.
 - The scraps are the same on every device, but the letters on them are in that device's fonts.
-- Each line that's typed runs the way of its first letter, as it does in the box.
+- On the scraps, each line that's typed runs the way of its first letter, as it does in the box. The
+  guide shows the message as one paragraph.
 - Drawing needs a pointer. With only a keyboard, the clues are the ready-made ones.
 - A link isn't encrypted. Anyone who has it can walk the garden, or decode it.
 - A clue holds 300 points, counted after its lines are thinned, so that links stay short.
