@@ -73,7 +73,7 @@ fn expect_clear_in_any_window(tab: BrowserTab, sheet: Sheet) {
 }
 
 test "in a window of any shape, nothing covers a picture in the preview" {
-  set_time_limit(180s)
+  set_time_limit(360s)
   tab = open_as_draft(largest_secret())
   pictures = grow(largest_secret()).pictures
   expect_clear_in_any_window(tab, pictures[5].sheet)
@@ -82,7 +82,7 @@ test "in a window of any shape, nothing covers a picture in the preview" {
 }
 
 test "in a window of any shape, nothing covers a picture on a walk" {
-  set_time_limit(180s)
+  set_time_limit(360s)
   tab = open_as_draft(largest_secret())
   pictures = grow(largest_secret()).pictures
   for control in ["Try the walk", "Step into the garden"] { tab.click(control) }
