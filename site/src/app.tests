@@ -3,7 +3,7 @@ import ./pixels { Screen }
 import ./rules/garden { grow }
 import ./rules/secret { Dot, Drawing, Secret, Stroke }
 import ./rules/sheet { Sheet }
-import ./samples { open_slowly, proposal }
+import ./samples { open_slowly, proposal, question_code }
 
 with test_tabs
 
@@ -12,6 +12,36 @@ test "a link that's cut short, or that holds no message, says so" {
   blank = link.encode(Secret { ..proposal(), message: " " })
   tab = open_slowly("/#{each(code[..code.size - 3], blank[..], "%%%")}")
   expect tab.is_visible("This link has lost some scraps") and tab.count(css("canvas")) == 0
+}
+
+test "a link opens with the end of a sentence after it, but not with a letter more or less" {
+  set_time_limit(180s)
+  tab = open_slowly("/")
+  for code in ["{question_code}x", "{question_code[..question_code.size - 1]}."] {
+    tab.visit("/#{code}")
+    expect tab.is_visible("This link has lost some scraps")
+  }
+
+  for ending in [".", ").", "!", "%20", "%22%3e%2C"] {
+    tab.visit("/#{question_code}{ending}")
+    tab.click("Step into the garden")
+    samples.be_led_to(tab, "Will you marry me?")
+  }
+}
+
+test "an old link that ends in a dash opens, and its draft now gets one that doesn't" {
+  set_time_limit(180s)
+  secret = Secret { seed: 132, clues: [], message: "Marry me, Jo?" }
+  tab = open_as_draft(secret)
+  tab.click("Get the link")
+  code = tab.value("Link to your garden").cut('#').1 else ""
+  expect code[code.size - 1] is 'a'..='z' | 'A'..='Z' | '0'..='9'
+  for it in [code[..], "AQCE_01hcnJ5IG1lLCBKbz8yvbM-", "AQCE_01hcnJ5IG1lLCBKbz8yvbM-."] {
+    tab.visit("/#{it}")
+    tab.click("Step into the garden")
+    expect tab.is_visible("Back to editing")
+    samples.be_led_to(tab, "Marry me, Jo?")
+  }
 }
 
 test "a second link in the same tab starts a new walk" {

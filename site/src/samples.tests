@@ -4,6 +4,11 @@ import ./rules/link
 import ./rules/secret { Secret }
 import ./rules/stamps { Stamp }
 
+// These have been sent. Both have seed 77 and no clues, and they differ only in their messages:
+// "Will you marry me?", and "Marry me" with "Sam" below it.
+pub const question_code = "AQBN_1dpbGwgeW91IG1hcnJ5IG1lPz-btyo"
+pub const signed_code = "AQBN_01hcnJ5IG1lClNhbU258Mg"
+
 pub fn proposal() -> Secret {
   Secret {
     seed: 14,
