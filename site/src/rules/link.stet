@@ -16,6 +16,7 @@ const clues_end: u8 = 255
 
 pub fn encode(secret: Secret) -> Text {
   claim decode(result) == some(secret)
+  claim result.bytes.last() is some('a'..='z' | 'A'..='Z' | '0'..='9')
 
   codec.base64_url(sealed(secret_bytes(secret)))
 }

@@ -13,6 +13,41 @@ test "a secret comes back from its code" (secret: Secret) {
   expect decode(encode(secret)) == secret
 }
 
+// Links used to be written like this, and some of those end in a dash or an underscore.
+fn bare_code(secret: Secret) -> Text { codec.base64_url(sealed(secret_bytes(secret))) }
+
+const marks = ".,;:!?)]>'\" "
+
+test "any run of a sentence's marks after a code is ignored" (secret: Secret, picks: List<u8>) {
+  ending = picks.map(pick => "{Char(marks[pick % marks.size])}").join("")
+  for code in [encode(secret), bare_code(secret)] { expect decode(code + ending) == secret }
+}
+
+test "nothing else is ignored after a code, and nor is a mark before its end" {
+  code = encode(Secret { seed: 77, clues: [], message: "Will you marry me?" })
+  for byte in 32..127 {
+    extra = Char(u8(byte))
+    is_ignored = marks.has(u8(byte)) or extra == '='  // That's base64's own padding.
+    expect (extra, decode("{code}{extra}") is not none) == (extra, is_ignored)
+    for at in 0..code.size { expect decode("{code[..at]}{extra}{code[at..]}") is none }
+  }
+}
+
+test "however a code's bytes end, it ends in a letter or digit, and damage never gives another" {
+  message = each("Jo?", "Sam?", "Alex?")
+  for seed in 0..1000 {
+    secret = Secret { seed: u16(seed), clues: [], message }
+    code = encode(secret)
+    expect code[code.size - 1] is 'a'..='z' | 'A'..='Z' | '0'..='9'
+    expect decode(code) == secret and decode(bare_code(secret)) == secret
+    for lost in 0..4 {
+      for ending in ["", ".", "0", "A", "-", "-0"] {
+        expect (decode("{code[..code.size - lost]}{ending}") else secret) == secret
+      }
+    }
+  }
+}
+
 test "a code that's cut short is refused, and never gives part of a message" {
   code = encode(sample())
   for size in 0..code.size { expect decode(code[..size]) is none }
