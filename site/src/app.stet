@@ -9,13 +9,13 @@ import ./walk/walk { Walk }
 const config = site.Config { base: "./" }
 
 view Page() {
-  live code = router.fragment()
+  live code = link.code_in(router.fragment())
   live shared = link.decode(@code)
 
   if @code.is_empty() {
     <Maker/>
   } else if @shared is some(secret) and secret.problem() is none {
-    <Walk key={@code} secret={secret} is_own={@code == draft.code}/>
+    <Walk key={@code} secret={secret} is_own={secret == draft.secret}/>
   } else {
     <DamagedLink/>
   }

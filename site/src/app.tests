@@ -23,9 +23,10 @@ test "a link opens with the end of a sentence after it, but not with a letter mo
   }
 
   for ending in [".", ").", "!", "%20", "%22%3e%2C"] {
-    tab.visit("/#{question_code}{ending}")
-    tab.click("Step into the garden")
-    samples.be_led_to(tab, "Will you marry me?")
+    other = open_slowly("/#{question_code}{ending}")
+    other.click("Step into the garden")
+    samples.be_led_to(other, "Will you marry me?")
+    other.close()
   }
 }
 
@@ -37,10 +38,11 @@ test "an old link that ends in a dash opens, and its draft now gets one that doe
   code = tab.value("Link to your garden").cut('#').1 else ""
   expect code[code.size - 1] is 'a'..='z' | 'A'..='Z' | '0'..='9'
   for it in [code[..], "AQCE_01hcnJ5IG1lLCBKbz8yvbM-", "AQCE_01hcnJ5IG1lLCBKbz8yvbM-."] {
-    tab.visit("/#{it}")
-    tab.click("Step into the garden")
-    expect tab.is_visible("Back to editing")
-    samples.be_led_to(tab, "Marry me, Jo?")
+    other = open_slowly("/#{it}")
+    other.click("Step into the garden")
+    expect other.is_visible("Back to editing")
+    samples.be_led_to(other, "Marry me, Jo?")
+    other.close()
   }
 }
 

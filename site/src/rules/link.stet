@@ -14,17 +14,50 @@ const stroke_end: u8 = 253
 const clue_end: u8 = 254
 const clues_end: u8 = 255
 
+// A chat app may drop a - or _ from the end of a link, so this follows one. Those only end a whole
+// group of four, and no base64 is one longer than that, so it can't be taken for data.
+const stopper = "0"
+
+// These may follow a link that's in a sentence, and are never part of a code.
+const sentence_marks = ascii_set(".,;:!?)]>'\" ")
+
 pub fn encode(secret: Secret) -> Text {
   claim decode(result) == some(secret)
   claim result.bytes.last() is some('a'..='z' | 'A'..='Z' | '0'..='9')
 
-  codec.base64_url(sealed(secret_bytes(secret)))
+  code_of(sealed(secret_bytes(secret)))
 }
 
 // Returns none for a code that was cut short or altered on its way.
-pub fn decode(code: Str) -> Secret? {
-  bytes = try codec.from_base64(code)
+pub fn decode(fragment: Str) -> Secret? {
+  bytes = try bytes_of(code_in(fragment))
   read_secret(try unsealed(bytes))
+}
+
+pub fn code_in(fragment: Str) -> Str { fragment.trim_end_chars(sentence_marks) }
+
+fn needs_stopper(code: Str) -> Bool { code.bytes.last() is some('-' | '_') }
+
+fn code_of(bytes: [u8]) -> Text {
+  claim code_in(result) == result, bytes_of(result) == some(bytes)
+
+  bare = codec.base64_url(bytes)
+  if not needs_stopper(bare) { return bare }
+  prove bare.size % 4 == 0
+  prove codec.from_base64(bare + stopper) is none
+  bare + stopper
+}
+
+fn bytes_of(code: Str) -> List<u8>? {
+  if codec.from_base64(code) is some(bytes) { return bytes }
+  bare = try code.strip_suffix(stopper)
+  if needs_stopper(bare) { codec.from_base64(bare) } else { none }
+}
+
+// Links were first sent as plain base64. Nothing is ever taken off the end of one.
+pub proof fn plain_codes_are_read_whole(code: Str) {
+  require codec.from_base64(code) is not none
+  claim bytes_of(code_in(code)) == codec.from_base64(code)
 }
 
 fn sealed(body: [u8]) -> List<u8> {
