@@ -192,3 +192,21 @@ test "each key works until it's let go, whatever other key comes and goes" {
     }
   }
 }
+
+test "one tap too many on Lead me there, or an Enter, doesn't leave the message" {
+  set_time_limit(180s)
+  (width, height) = each((320, 568), (390, 800), (568, 320), (1280, 800))
+  tab = enter(Secret { seed: 77, clues: [], message: "Tea?" })
+  tab.resize(width, height)
+  button = tab.bounding_box("Lead me there")
+  be_led_to(tab, "Tea?")
+  expect not tab.is_focused("Hide a message of your own")
+  tab.press("enter")
+  tab.finger_down(css("main"), button.x + button.width / 2.0, button.y + button.height / 2.0)
+  tab.finger_up()
+  tab.press("enter")
+  wait(1s)
+  expect heading(tab) == "Tea?"
+  tab.click("Hide a message of your own")
+  expect tab.is_visible("Get the link")
+}
