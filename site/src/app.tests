@@ -124,3 +124,23 @@ test "in a window of any shape, nothing covers a picture on a walk" {
   expect test_tabs.becomes_true(25s, () => tab.is_visible("You’re standing exactly here."))
   expect_clear_in_any_window(tab, pictures[5].sheet)
 }
+
+test "in a window of any shape, no control takes the place of Lead me there" {
+  set_time_limit(360s)
+  tab = samples.enter(Secret { seed: 7, clues: [], message: each("?", largest_secret().message) })
+  var places = List<(Int, Int, BoundingBox)>()
+  for width in widths {
+    for height in heights {
+      tab.resize(width, height)
+      places.push((width, height, tab.bounding_box("Lead me there")))
+    }
+  }
+
+  tab.click("Lead me there")
+  expect test_tabs.becomes_true(25s, () => tab.is_visible("Hide a message of your own"))
+  for (width, height, place) in places {
+    tab.resize(width, height)
+    in_its_place = tab.bounding_boxes(css("a, button")).filter(it => it.overlaps(place))
+    expect (width, height, in_its_place) == (width, height, [])
+  }
+}
