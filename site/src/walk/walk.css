@@ -47,6 +47,17 @@ nav button[aria-pressed] { background: none; color: var(--soft); }
 .guide h1 { margin: 0; font-size: 1.35rem; overflow-wrap: anywhere; }
 .guide p { margin: 0; color: var(--soft); }
 
+/* This leaves the garden, so it goes at the other end from the button that was just being tapped. */
+.invitation {
+  order: -1;
+  max-width: 5.75rem;
+  padding-block: 0.25rem;
+  color: var(--soft);
+  font-size: 0.75rem;
+  font-weight: 400;
+  line-height: 1rem;
+}
+
 .welcome { max-width: min(29rem, 100vw - 2rem); padding: 2rem; text-align: center; }
 .welcome::backdrop { background: rgb(12 10 36 / 0.25); backdrop-filter: none; }
 .welcome h1 { margin-top: 0; font-size: 2rem; line-height: 1.15; text-wrap: balance; }
@@ -74,6 +85,7 @@ nav button[aria-pressed] { background: none; color: var(--soft); }
 
 @media (width < 34rem) and (aspect-ratio < 3 / 4) {
   .guide { flex-direction: column; align-items: stretch; text-align: center; }
+  .invitation { align-self: center; max-width: none; margin-block: -0.25rem -0.5rem; }
 }
 
 @media (height < 30rem) {

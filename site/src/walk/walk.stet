@@ -157,7 +157,7 @@ view Guide(garden: Garden, hunt: Hunt, on.lead) {
     if hunt.found < garden.pictures.size {
       <button on.click={on.lead()}><Icon name={icons.footprints}/>"Lead me there"</button>
     } else {
-      <a class="button ghost" href="#"><Icon name={icons.sprout}/>"Hide a message of your own"</a>
+      <a class="invitation" href="#">"Hide a message of your own"</a>
     }
   </footer>
 }
