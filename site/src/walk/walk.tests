@@ -210,3 +210,12 @@ test "one tap too many on Lead me there, or an Enter, doesn't leave the message"
   tab.click("Hide a message of your own")
   expect tab.is_visible("Get the link")
 }
+
+test "a name that's signed below the message is below it in the guide too" {
+  set_time_limit(180s)
+  tab = samples.open_slowly("/#{samples.signed_code}")
+  tab.click("Step into the garden")
+  one_line = tab.bounding_box(css(".guide h1")).height
+  be_led_to(tab, "Marry me Sam")
+  expect (tab.bounding_box(css(".guide h1")).height / one_line).round() == 2.0
+}
