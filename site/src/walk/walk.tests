@@ -219,3 +219,22 @@ test "a name that's signed below the message is below it in the guide too" {
   be_led_to(tab, "Marry me Sam")
   expect (tab.bounding_box(css(".guide h1")).height / one_line).round() == 2.0
 }
+
+test "each typed line has its own row and direction in the guide, even if it's blank" {
+  set_time_limit(180s)
+  (message, from_right) = each(
+    ("Marry me\nSam", ""),
+    ("שרה,\nmarry me?", "שרה,"),
+    ("Jo,\n\n(أحبك) Jo\n7 שרה\nJo שרה\n💍", "(أحبك) Jo|7 שרה"),
+  )
+  tab = enter(Secret { seed: 77, clues: [], message })
+  one_line = tab.bounding_box(css(".guide h1")).height
+  be_led_to(tab, message.words().list().join(" "))
+  whole = tab.bounding_box(css(".guide h1"))
+  expect (whole.height / one_line).round() == F64(message.lines().size)
+  expect tab.texts(css(".guide h1 > *")) == message.lines().map(line => copy line)
+  expect tab.texts(css(".guide h1 > :dir(rtl)")).join("|") == from_right
+  for index, row in tab.bounding_boxes(css(".guide h1 > *")) {
+    expect ((row.y - whole.y) / one_line).round() == F64(index)
+  }
+}
