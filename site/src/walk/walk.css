@@ -45,6 +45,7 @@ nav button[aria-pressed] { background: none; color: var(--soft); }
 }
 .guide div { flex: 1; align-self: stretch; min-width: 0; overflow-y: auto; }
 .guide h1 { margin: 0; font-size: 1.35rem; overflow-wrap: anywhere; }
+.guide h1 span { display: block; }
 .guide p { margin: 0; color: var(--soft); }
 
 /* This leaves the garden, so it goes at the other end from the button that was just being tapped. */

@@ -151,7 +151,9 @@ view Guide(garden: Garden, hunt: Hunt, on.lead) {
 
   <footer class="guide glass">
     <div role="status">
-      <h1 dir="auto">{@guidance.title}</h1>
+      <h1>
+        for row, line in @guidance.title.lines() key row { <span dir="auto">{line}<br/></span> }
+      </h1>
       <p>{@guidance.detail}</p>
     </div>
     if hunt.found < garden.pictures.size {
