@@ -238,3 +238,56 @@ test "each typed line has its own row and direction in the guide, even if it's b
     expect ((row.y - whole.y) / one_line).round() == F64(index)
   }
 }
+
+fn three_clues() -> Secret {
+  Secret { ..proposal(), clues: proposal().clues + [Stamp.cup.drawing()] }
+}
+
+fn offers(tab: BrowserTab) -> List<Text> { tab.texts(css("dialog button")) }
+
+// Nothing has been found, and the visitor is at the gate, facing in.
+fn expect_at_gate(tab: BrowserTab, secret: Secret) {
+  wait(500ms)
+  gate = grow(secret).grounds.gate()
+  expect tab.attribute(css(".visitor"), "transform") == "translate(0 {-gate.north}) rotate(0)"
+  expect tab.count(css(".unfound")) == secret.clues.size + 1
+}
+
+fn expect_fresh_start(tab: BrowserTab, secret: Secret) {
+  expect offers(tab) == ["Step into the garden"]
+  tab.click("Step into the garden")
+  expect_at_gate(tab, secret)
+}
+
+test "after a reload, a visitor can carry on or start again" {
+  set_time_limit(180s)
+  tab = enter(three_clues())
+  for clue in 1..=2 { be_led_to(tab, "Clue {clue} of 3") }
+  tab.reload()
+  expect offers(tab) == ["Carry on", "Start again"] and tab.is_focused("Carry on")
+  tab.click("Carry on")
+  wait(1500ms)
+  expect heading(tab) == "Clue 2 of 3"
+  expect tab.count(css("button.find")) == 2 and tab.count(css(".unfound")) == 2
+  (screen, sheet) = (Screen(tab), grow(three_clues()).pictures[1].sheet)
+  expect sheet.traces.all(line => line.marks.all(mark => screen.has_ink_at(mark.across, mark.up)))
+
+  tab.reload()
+  tab.click("Start again")
+  expect_at_gate(tab, three_clues())
+  tab.reload()
+  expect_fresh_start(tab, three_clues())
+}
+
+test "after Back, a visitor can carry on, but not in a garden with another message" {
+  set_time_limit(180s)
+  tab = samples.open_slowly("/#{samples.question_code}")
+  tab.click("Step into the garden")
+  be_led_to(tab, "Will you marry me?")
+  tab.click("Hide a message of your own")
+  tab.back()
+  tab.click("Carry on")
+  expect heading(tab) == "Will you marry me?"
+  tab.visit("/#{samples.signed_code}")
+  expect_fresh_start(tab, Secret { seed: 77, clues: [], message: "Marry me\nSam" })
+}
