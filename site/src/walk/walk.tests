@@ -2,6 +2,7 @@
 // and (949, -488). The figures below were worked out from those by hand.
 import test_tabs { BrowserTab, becomes_true, css, wait }
 import ../pixels { Screen }
+import ../rules/link
 import ../rules/pose { blend }
 import ../rules/stamps { Stamp }
 import ../samples { advice, be_led_to, enter, heading, proposal }
@@ -290,4 +291,104 @@ test "after Back, a visitor can carry on, but not in a garden with another messa
   expect heading(tab) == "Will you marry me?"
   tab.visit("/#{samples.signed_code}")
   expect_fresh_start(tab, Secret { seed: 77, clues: [], message: "Marry me\nSam" })
+}
+
+// A small window is quicker to paint.
+fn find_first_clue() -> BrowserTab {
+  tab = enter(proposal())
+  tab.resize(400, 600)
+  be_led_to(tab, "Clue 1 of 2")
+  tab
+}
+
+test "after each find, a visitor can carry on just where they were, even by Escape" {
+  set_time_limit(180s)
+  tab = enter(proposal())
+  tab.resize(400, 600)
+  for title in ["Clue 1 of 2", "Clue 2 of 2", "Zoë, marry me? 💍"] {
+    be_led_to(tab, title)
+    before = (tab.attribute(css(".visitor"), "transform"), tab.screen())
+    tab.scroll_by(css("canvas"), 0.0, 500.0)
+    for key in ["enter", "escape"] {
+      tab.reload()
+      expect not tab.screen().contains("marry")
+      tab.press(key)
+      wait(1s)
+      expect (tab.attribute(css(".visitor"), "transform"), tab.screen()) == before
+    }
+  }
+
+  tab.visit("/")
+  tab.visit("/#{link.encode(proposal())}).")
+  expect offers(tab) == ["Carry on", "Start again"]
+}
+
+test "nobody can carry on in a garden that differs in anything, or in another tab" {
+  set_time_limit(180s)
+  (tab, same) = (find_first_clue(), proposal())
+  var moved = proposal(), recolored = proposal()
+  moved.clues[1].strokes[0].dots[0].x = 1
+  recolored.clues[1].strokes[0].paper = :iris
+  for other in [
+    Secret { ..same, seed: 15 },
+    Secret { ..same, message: "{same.message} " },
+    Secret { ..same, clues: same.clues.reversed() },
+    three_clues(),
+    moved,
+    recolored,
+  ] {
+    tab.visit("/#{link.encode(other)}")
+    expect_fresh_start(tab, other)
+  }
+
+  expect_fresh_start(samples.open_slowly("/#{link.encode(same)}"), same)
+  tab.visit("/#{link.encode(same)}")
+  expect offers(tab) == ["Carry on", "Start again"]
+}
+
+test "two tabs in one garden each carry on with their own finds" {
+  set_time_limit(180s)
+  (first, second) = (find_first_clue(), find_first_clue())
+  be_led_to(second, "Clue 2 of 2")
+  for tab in [first, second] {
+    tab.reload()
+    tab.click("Carry on")
+  }
+
+  expect heading(first) == "Clue 1 of 2" and heading(second) == "Clue 2 of 2"
+}
+
+test "a sender can carry on after a reload, but each Try the walk starts at the gate" {
+  set_time_limit(180s)
+  tab = samples.open_slowly("/")
+  tab.resize(400, 600)
+  secret = samples.shared_secret(tab)
+  for _ in 0..2 {
+    tab.click("Try the walk")
+    expect_fresh_start(tab, secret)
+    be_led_to(tab, "Clue 1 of 3")
+    tab.reload()
+    for control in ["Carry on", "Back to editing"] { tab.click(control) }
+  }
+}
+
+test "with nothing readable to carry on from, the walk works from the gate" {
+  set_time_limit(180s)
+  tab = find_first_clue()
+  saved = tab.stored_keys(:session).map(key => (key, tab.stored(:session, key) else ""))
+  expect not saved.is_empty()
+  for junk in ["", "1", "99", "-1", "\{", "null"] {
+    for (key, text) in saved {
+      tab.store(:session, key, "{junk}{text.first_bytes(junk.size - 1)}")
+    }
+
+    tab.reload()
+    expect_fresh_start(tab, proposal())
+  }
+
+  tab.set_storage_full(true)
+  be_led_to(tab, "Clue 1 of 2")
+  expect tab.texts(test_tabs.role(:alert)).all(text => text.is_empty())
+  tab.reload()
+  expect_fresh_start(tab, proposal())
 }
