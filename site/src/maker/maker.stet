@@ -5,6 +5,7 @@ import widgets/dialog
 import widgets/toasts
 import widgets/tooltips
 import ../rules/secret { character_count, most_characters }
+import ../walk/progress
 import ./clues { Clues }
 import ./draft
 import ./preview { Preview }
@@ -62,7 +63,14 @@ view Sending() {
     if draft.secret.problem() is some(problem) {
       <p class="alert warning" role="alert">{problem.advice()}</p>
     } else {
-      <a class="button" href="#{draft.code}" on.click={draft.save()}>
+      <a
+        class="button"
+        href="#{draft.code}"
+        on.click={
+          draft.save()
+          progress.forget(draft.secret)
+        }
+      >
         <Icon name={icons.footprints}/>"Try the walk"
       </a>
       <button

@@ -33,6 +33,15 @@ pub fn Hunt.new(garden: Garden) -> Hunt {
   Hunt { pose: Pose.on(garden.grounds.gate()), found: 0, errand: none }
 }
 
+// Someone who comes back stands on the spot of the last picture that they found, facing it.
+pub fn Hunt.resumed(garden: Garden, found: Size) -> Hunt {
+  require 1 <= found <= garden.pictures.size
+  claim result.is_on_lawn(garden), result.found == found
+  claim result.pose.spot() == garden.viewpoint(found - 1).spot
+
+  Hunt { pose: Pose.at(garden.viewpoint(found - 1)), found, errand: none }
+}
+
 // Where the next picture is seen from, or none once they've all been found.
 pub fn Hunt.goal(self, garden: Garden) -> Pose? {
   garden.grounds.viewpoints.get(@found).map(viewpoint => Pose.at(viewpoint))

@@ -72,7 +72,8 @@ nav button[aria-pressed] { background: none; color: var(--soft); }
   margin: 0 auto 0.4rem;
   color: var(--gold);
 }
-.welcome button { width: 100%; min-height: 2.75rem; }
+.choices { display: flex; gap: 0.6rem; }
+.choices button { flex: 1; min-height: 2.75rem; }
 
 /* From here on, there's more room beside a picture than above it. */
 @media (aspect-ratio > 12 / 13) {

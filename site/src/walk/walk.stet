@@ -15,6 +15,7 @@ import ../rules/hunt { Hunt }
 import ../rules/secret { Drawing, Secret }
 import ./chime
 import ./keys
+import ./progress
 
 // A drag from the top of the screen to the bottom walks this many centimeters.
 const full_drag = 900.0
@@ -29,6 +30,21 @@ pub view Walk(secret: Secret, is_own: Bool) {
   var held_keys = List<Text>()
   var pointers = Pointers()
   var has_entered = false
+  var earlier_finds = progress.finds_in(secret)
+
+  fn enter() {
+    if @earlier_finds > 0 {
+      @hunt = Hunt.resumed(@garden, @earlier_finds)
+      @shot.found = @hunt.found  // These have had their chimes.
+    }
+
+    @has_entered = true
+  }
+
+  fn start_again() {
+    progress.forget(secret)
+    @has_entered = true
+  }
 
   fn play(canvas: HTMLCanvasElement) {
     scene = Scene(@garden)
@@ -41,7 +57,11 @@ pub view Walk(secret: Secret, is_own: Bool) {
 
   fn advance(seconds: F64) {
     @hunt.advance(@garden, keys.steering(@held_keys, @pointers.count() > 0), seconds)
-    if @hunt.found > @shot.found { chime.ring(@shot.found, @hunt.goal(@garden) is none) }
+    if @hunt.found > @shot.found {
+      progress.remember(secret, @hunt.found)
+      chime.ring(@shot.found, @hunt.goal(@garden) is none)
+    }
+
     @shot.follow(@garden, @hunt, seconds, frames.prefers_stillness())
   }
 
@@ -121,7 +141,12 @@ pub view Walk(secret: Secret, is_own: Bool) {
       </nav>
       <Guide garden={@garden} hunt={@hunt} on.lead={@hunt.visit(@garden, @hunt.found)}/>
     } else {
-      <Welcome picture_count={@garden.pictures.size} on.enter={@has_entered = true}/>
+      <Welcome
+        picture_count={@garden.pictures.size}
+        is_returning={@earlier_finds > 0}
+        on.enter={enter()}
+        on.start_again={start_again()}
+      />
     }
   </main>
 }
@@ -164,7 +189,7 @@ view Guide(garden: Garden, hunt: Hunt, on.lead) {
   </footer>
 }
 
-view Welcome(picture_count: Int, on.enter) {
+view Welcome(picture_count: Int, is_returning: Bool, on.enter, on.start_again) {
   <dialog.Dialog class="welcome" aria-label="Welcome" on.close={on.enter()}>
     <p class="eyebrow">"Stand Exactly Here"</p>
     <h1>"Someone has hidden a message for you"</h1>
@@ -177,6 +202,11 @@ view Welcome(picture_count: Int, on.enter) {
       <li><Icon name={icons.move_horizontal}/>"Drag to look around"</li>
       <li class="wide-only"><Icon name={icons.keyboard}/>"Or use the arrow keys"</li>
     </ul>
-    <button class="primary" autofocus on.click={on.enter()}>"Step into the garden"</button>
+    <div class="choices">
+      <button class="primary" autofocus on.click={on.enter()}>
+        if is_returning { "Carry on" } else { "Step into the garden" }
+      </button>
+      if is_returning { <button on.click={on.start_again()}>"Start again"</button> }
+    </div>
   </dialog.Dialog>
 }

@@ -1,0 +1,7 @@
+test "a bookmark gives its finds back in its own garden alone" (secret: Secret, other: Secret) {
+  for found in 1..=secret.clues.size + 1 {
+    bookmark = after(secret, found)
+    expect finds_in(bookmark, secret) == found
+    expect other == secret or finds_in(bookmark, other) == 0
+  }
+}
