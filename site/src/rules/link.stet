@@ -43,9 +43,16 @@ fn code_of(bytes: [u8]) -> Text {
 
   bare = codec.base64_url(bytes)
   if not needs_stopper(bare) { return bare }
-  prove bare.size % 4 == 0
-  prove codec.from_base64(bare + stopper) is none
-  bare + stopper
+  code = bare + stopper
+  prove code.size % 4 == 1
+  proof one_over_is_not_base64(code)
+  prove codec.from_base64(code) is none
+  code
+}
+
+proof fn one_over_is_not_base64(code: [u8]) {
+  require code.size % 4 == 1, every byte in code { byte is not '\r' | '\n' | '=' }
+  claim not codec.is_base64(code)
 }
 
 fn bytes_of(code: Str) -> List<u8>? {
