@@ -55,3 +55,78 @@ test "a garden is forgotten once that's confirmed, and its link still works" {
   tab.visit("/")
   expect_forgotten(tab)
 }
+
+test "nothing that's done in any tab brings a forgotten garden back" {
+  set_time_limit(180s)
+  tabs = [open_maker(), open_maker()]
+  for tab in tabs {
+    for control in ["Add a clue", "Star", "Heart", "Undo"] { tab.click(control) }
+
+    // The box has an undo of its own, which holds what was deleted.
+    tab.type("Your message", question)
+    for key in ["ctrl+a", "backspace"] { tab.press_in("Your message", key) }
+  }
+
+  forget_garden(tabs[0])
+  tab = tabs[each(0, 1)]
+  for key in ["ctrl+z", "ctrl+z", "ctrl+shift+z", "ctrl+shift+z"] {
+    tab.press_in("Your message", key)
+    expect_forgotten(tab)
+  }
+
+  tab.click("Replant")
+  for it in tabs {
+    kept = shared_secret(it)
+    expect kept.message == "Will you marry me?"
+    expect kept.clues == [Stamp.cup, Stamp.boat, Stamp.ring].map(stamp => stamp.drawing())
+  }
+}
+
+test "a garden is forgotten by a tab that's showing its link, or is on its walk" {
+  set_time_limit(180s)
+  (tab, sharing, walking) = (open_maker(), open_maker(), open_maker())
+  tab.type("Your message", question)
+  sharing.click("Get the link")
+  walking.click("Try the walk")
+  forget_garden(tab)
+  walking.back()
+  for it in [sharing, walking] {
+    expect it.count(css("dialog")) == 0
+    expect_forgotten(it)
+  }
+}
+
+test "a garden is forgotten by a tab that slept through it" {
+  set_time_limit(180s)
+  tab = open_maker()
+  tab.type("Your message", question)
+  tab.hide()
+  tab.store(:local, "draft", none, is_heard: false)
+  tab.show()
+  expect_forgotten(tab)
+}
+
+test "a garden is forgotten even if storage is full, and so is a copy that couldn't be read" {
+  set_time_limit(180s)
+  tab = open_maker()
+  if each(true, false) {
+    tab.store(:local, "draft", "\"{samples.question_code}")
+    tab.click("Replant")
+    expect tab.stored_keys(:local).size == 2
+  }
+
+  tab.set_storage_full(true)
+  tab.type("Your message", question)
+  forget_garden(tab)
+  expect_forgotten(tab)
+}
+
+test "a garden isn't forgotten just because another tab saves something unreadable" {
+  set_time_limit(180s)
+  tab = open_maker()
+  tab.type("Your message", question)
+  for junk in ["\{", "\"AQ\"", "\"\""] {
+    tab.store(:local, "draft", junk)
+    expect tab.value("Your message") == question
+  }
+}
