@@ -1,12 +1,16 @@
 // A garden is all in the part of its link after the #, which a browser never sends to a server.
 import router
 import site
+import widgets/dialog
 import ./maker/draft
 import ./maker/maker { Maker }
 import ./rules/link
 import ./walk/walk { Walk }
 
 const config = site.Config { base: "./" }
+
+// A garden is only forgotten once its sender has said yes.
+claim before draft.forget() { dialog.confirm returned true }
 
 view Page() {
   live code = link.code_in(router.fragment())

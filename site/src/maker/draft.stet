@@ -7,13 +7,17 @@ import ../rules/link
 import ../rules/pencil
 import ../rules/secret { Drawing, Secret, Stroke, most_dots }
 import ../rules/stamps { Stamp }
+import ../walk/progress
+
+const storage_key = "draft"
 
 data Draft { seed: u16, board: Board, message: Text }
 
-live saved = storage.slot("draft", "", on.outside_change: load())
+live saved = storage.slot(storage_key, "", on.outside_change: load())
 
 var draft = Draft(link.decode(@saved.value) else example())
 pub var history = History<Board>.new()
+pub var times_forgotten = 0
 
 pub live board = @draft.board
 
@@ -38,8 +42,37 @@ fn any_seed() -> u16 { u16(Random.below(65_536)) }
 
 // The history is cleared, or Undo would erase the other tab's work.
 fn load() {
+  if Storage.get(:local, storage_key) is none {
+    start_over()  // It has been forgotten.
+    return
+  }
+
   @draft = Draft(link.decode(@saved.value) else return)
   @history.clear()
+}
+
+// A tab that was frozen, or left for another page, may not have heard that its garden is forgotten.
+task catch_up {
+  loop {
+    await Window.wait_for(["visibilitychange", "pageshow"])
+    @saved.read_again()
+  }
+}
+
+fn start_over() {
+  @draft = Draft(example())
+  @history.clear()
+  @times_forgotten += 1
+}
+
+// A slot sets aside any text that it couldn't read, under a key that begins with its own.
+pub fn forget() {
+  progress.forget(@secret)
+  for key in Storage.keys(:local) {
+    if key.cut('.').0 == storage_key { _ = Storage.set(:local, key, none) }
+  }
+
+  start_over()
 }
 
 pub fn save() { @saved.set(@code) }

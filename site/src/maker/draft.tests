@@ -130,3 +130,14 @@ test "a garden isn't forgotten just because another tab saves something unreadab
     expect tab.value("Your message") == question
   }
 }
+
+test "a garden that couldn't be saved isn't forgotten when its tab is shown again" {
+  set_time_limit(180s)
+  tab = open_maker()
+  if each(true, false) { tab.click("Replant") }
+  tab.set_storage_full(true)
+  tab.type("Your message", question)
+  tab.hide()
+  tab.show()
+  expect tab.value("Your message") == question
+}

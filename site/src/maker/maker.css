@@ -19,6 +19,10 @@ textarea {
   resize: none;
 }
 
+.forgetting { display: flex; align-items: center; justify-content: space-between; gap: 0.5rem; }
+.forgetting small { color: var(--soft); }
+.forgetting button { flex: none; }
+
 .panel > footer {
   position: sticky;
   bottom: 0;

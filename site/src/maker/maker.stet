@@ -23,13 +23,20 @@ pub view Maker() {
           "Hide a message in a garden of confetti. It can only be read from one spot, and your clues lead there."
         </p>
       </header>
-      <Message on.focusin={@is_on_clues = false} on.input={@is_on_clues = false}/>
+      // The keys take a forgotten garden out of the box's own undo, and close its link.
+      <Message
+        key={draft.times_forgotten}
+        on.focusin={@is_on_clues = false}
+        on.input={@is_on_clues = false}
+      />
       <Clues on.focusin={@is_on_clues = true} on.pointerdown={@is_on_clues = true}/>
-      <Sending/>
+      <Forgetting/>
+      <Sending key={draft.times_forgotten}/>
     </div>
     <Preview secret={draft.secret} picture={@clue_shown else draft.secret.clues.size}>
       <button on.click={draft.replant()}><Icon name={icons.shuffle}/>"Replant"</button>
     </Preview>
+    <dialog.ConfirmDialog/>
     <toasts.ToastList/>
     <tooltips.Tooltips/>
   </main>
@@ -49,10 +56,31 @@ view Message(...section) {
       id="message"
       dir="auto"
       rows="2"
+      autocomplete="off"
       placeholder="What do you want to ask?"
       value={draft.secret.message}
       on.input={draft.set_message(value)}
     ></textarea>
+  </section>
+}
+
+view Forgetting() {
+  fn ask() {
+    detail = "Its message and clues will be erased from this browser. Links that you’ve already "
+      + "copied still work. The browser’s own history may still hold a link that you tried."
+    if await dialog.confirm(
+      "Forget this garden?",
+      detail: detail,
+      accept: "Forget it",
+      is_destructive: true,
+    ) {
+      draft.forget()
+    }
+  }
+
+  <section class="forgetting">
+    <small>"Your draft is kept in this browser."</small>
+    <button class="small ghost" on.click={await ask()}>"Forget this garden"</button>
   </section>
 }
 
