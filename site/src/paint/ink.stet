@@ -17,6 +17,10 @@ pub fn pixel_of(mark: Mark) -> (F64, F64) {
 }
 
 pub fn print(sheet: Sheet) -> CanvasPattern {
+  // Every line is printed, once and in order.
+  claim print_line.calls.size == sheet.lines.size
+  claim before print_line(_, printed, _) { sheet.lines.get(print_line.calls.size) == printed }
+
   (width, height) = pixel_of(Mark { across: sheet_half_width, up: sheet_bottom })
   canvas = OffscreenCanvas(width, height)
   pen = canvas.get_context("2d") else panic("a new canvas has a 2D context")
@@ -44,6 +48,14 @@ fn print_trace(pen: OffscreenCanvasRenderingContext2D, traced: Trace) {
 
 // The browser shapes a whole line at once, so joined and right-to-left scripts come out right.
 fn print_line(pen: OffscreenCanvasRenderingContext2D, line: Line, direction: Direction?) {
+  // All that's printed is what was typed, less any spaces at its end, between two unseen marks.
+  claim print_layers.calls.size == 1
+  claim before print_layers(_, printed) {
+    any mark in ["\u{2066}", "\u{2067}", "\u{2068}"] {
+      printed == "{mark}{line.text.trim_end()}\u{2069}"
+    }
+  }
+
   (x, y) = pixel_of(Mark { across: 0, up: line.up })
   pen.font = "italic bold {F64(line.size) * pixels_per_unit}px Georgia, 'Times New Roman', serif"
   pen.text_align = :center
@@ -65,8 +77,12 @@ fn print_line(pen: OffscreenCanvasRenderingContext2D, line: Line, direction: Dir
   (down, shortening) =
     fitted(ink.actual_bounding_box_ascent, ink.actual_bounding_box_descent, line.height())
   pen.set_transform(narrowing, 0, 0, shortening, x + right, y + down)
-  for _ in 0..3 { pen.fill_text(text, 0, 0) }
+  print_layers(pen, text)
   pen.reset_transform()
+}
+
+fn print_layers(pen: OffscreenCanvasRenderingContext2D, text: Str) {
+  for _ in 0..3 { pen.fill_text(text, 0, 0) }
 }
 
 // Ink reaches `before` and `after` pixels from the middle of its room. This is the least shift and

@@ -73,6 +73,30 @@ test "every character on a keyboard leaves ink, and so do some that aren't, but 
   }
 }
 
+// How much green there is at each place on a character, which is a lot for ink and little for
+// paper. The zero-width spaces give it so much room that it isn't squeezed.
+fn shape_of(tab: BrowserTab, character: Char) -> List<Int> {
+  message = "\u{200B}{character}\u{200B}"
+  (screen, line) = (preview(tab, message), set_lines(message)[0])
+  List.filled_by(180, i => screen.color_at(i * 37 % 101 - 50, line.up - 70 + i * 140 / 180).g)
+}
+
+test "no character is painted as another one" {
+  set_time_limit(600s)
+  tab = samples.open_slowly("/")
+  tab.resize(900, 500)
+  characters = List.filled_by(94, code => Char(u8(33 + code))) + "éëñß¿’…Жωא♥".chars.list()
+  shapes = characters.map(character => shape_of(tab, character))
+  for later, shape in shapes {
+    for earlier, other in shapes[..later] {
+      // A soft edge differs a little with the paper under it, so that doesn't count.
+      differs = List.filled_by(shape.size, i => (shape[i] - other[i]).abs()).any(gap => gap > 120)
+      pair = "{characters[earlier]} {characters[later]}"
+      expect (pair, differs) == (pair, true)
+    }
+  }
+}
+
 // The letter is read from one garden, and laid over another whose paper is torn close beside it.
 test "the tail of a j isn't torn off" {
   set_time_limit(180s)
