@@ -125,14 +125,24 @@ test "in a window of any shape, nothing covers a picture on a walk" {
   expect_clear_in_any_window(tab, pictures[5].sheet)
 }
 
+// A finger can land a little outside a button.
+fn with_slack(box: BoundingBox) -> BoundingBox {
+  BoundingBox { x: box.x - 8.0, y: box.y - 8.0, width: box.width + 16.0, height: box.height + 16.0 }
+}
+
 test "in a window of any shape, no control takes the place of Lead me there" {
   set_time_limit(360s)
-  tab = samples.enter(Secret { seed: 7, clues: [], message: each("?", largest_secret().message) })
+  (message, has_touch) = each(("?", true), (largest_secret().message, false))
+  tab = test_tabs.open_blank_tab()
+  if has_touch { tab.add_touch_screen() }
+  tab.set_frame_rate(2)
+  tab.visit("/#{link.encode(Secret { seed: 7, clues: [], message })}")
+  tab.click("Step into the garden")
   var places = List<(Int, Int, BoundingBox)>()
   for width in widths {
     for height in heights {
       tab.resize(width, height)
-      places.push((width, height, tab.bounding_box("Lead me there")))
+      places.push((width, height, with_slack(tab.bounding_box("Lead me there"))))
     }
   }
 

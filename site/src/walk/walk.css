@@ -87,7 +87,7 @@ nav button[aria-pressed] { background: none; color: var(--soft); }
 
 @media (width < 34rem) and (aspect-ratio < 3 / 4) {
   .guide { flex-direction: column; align-items: stretch; text-align: center; }
-  .invitation { align-self: center; max-width: none; margin-block: -0.25rem -0.5rem; }
+  .invitation { align-self: center; max-width: none; margin-top: -0.25rem; }
 }
 
 @media (height < 30rem) {
