@@ -10,11 +10,19 @@ experimental, and it has only been tried in Chromium.
 
 **To send one,** type a message of up to 80 characters on up to six lines. Draw up to five clues, or
 pick ready-made ones, and drag them into order. *Replant* lays out another garden. Then *Try the
-walk*, or *Get the link*. Your draft is kept in your browser.
+walk*, or *Get the link*.
+
+Your draft is kept in your browser until you choose *Forget this garden*, which asks first, and then
+brings back the sample in every tab. Links that you've copied still work, and the browser's own
+history may still hold a link that you tried.
 
 **To walk one,** open the link. Tap the lawn to walk and drag to look around, or use the arrow keys,
 WASD or the wheel. Follow the fireflies to the footprints, and stand still. Each clue has an arrow to
 the next spot, which reads like a road sign: up is ahead. *Lead me there* does the walking for you.
+
+A tab remembers the latest walk in which something was found. If you come back to that garden, *Carry
+on* stands you at your last find, as dismissing the welcome does, and *Start again* forgets your finds.
+Any other garden starts at the gate. So do a new tab, *Try the walk*, and a browser that can't save.
 
     stet run --watch    # serves the page
     stet test           # needs Node 22.15 or later, and Chromium
@@ -23,8 +31,8 @@ the next spot, which reads like a road sign: up is ahead. *Lead me there* does t
 
 ## The rules that it keeps
 
-The proofs are about the garden's model, with the scraps at rest, and cover calls that return. All
-painting and all handling of input is only tested. The tests of painting read the canvas's pixels.
+The proofs are about the garden's model, with the scraps at rest, and cover calls that return. What
+reaches the canvas, and all handling of input, is only tested. The tests of painting read pixels.
 
 **Every scrap belongs to exactly one picture.**
 - Proved: in a grown garden, a picture's scraps are the pieces torn from its sheet, each hung once.
@@ -40,11 +48,12 @@ painting and all handling of input is only tested. The tests of painting read th
 
 **The message keeps every character that was typed.**
 - Proved: the lines of the last picture, joined up, are exactly the message. Every place in a line's
-  room is on exactly one scrap, if it's inside the sheet's ragged edge.
+  room is on exactly one scrap, if it's inside the sheet's ragged edge. Each line is handed on to be
+  painted, once and as it was typed, less any spaces at its end.
 - Only tested: the lines do stay inside that edge, every line and every keyboard character is
   painted, ink that's too wide or tall is squeezed into its room, and a line that wraps keeps its
   direction. A message with nothing to see is refused, and one that's too long is refused and not
-  cut. The tests see that a letter leaves ink, and not which letter it is.
+  cut. No two keyboard characters are painted alike. The guide keeps each line and its direction.
 
 **Viewpoints are on walkable ground.**
 - Proved: each is inside the hedge, and clear of the pond, beds, trees and lamps. So is the gate. A
@@ -57,15 +66,17 @@ painting and all handling of input is only tested. The tests of painting read th
   view, out to the greatest depth at which scraps hang. Nor is any of the room kept for a tree or a
   lamp.
 - Only tested: other scraps, which can be seen behind a picture, dim when it's found. The shapes of
-  foliage, flowers and the hedge stay out of its view.
-- Not checked: trunks, lamps as they're painted, and scraps as they sway. A lamp's glow is wider than
-  its room, and fireflies can pass in front of a picture.
+  foliage, flowers and the hedge stay out of its view. No kind of prop is painted over a full-size
+  message, in those of 150 gardens where it stands closest on either side.
+- Not checked: scraps as they sway, and a trunk or a lamp that's painted only a little past its room.
+  A lamp's glow and the fireflies may cross a picture.
 
 **A picture fits the screen.**
 - Proved: at any zoom, on a canvas of 1 to 100,000 pixels each way, the camera's scale and horizon
   leave room for a whole sheet.
 - Only tested: from its viewpoint, each scrap is then drawn on the canvas. No panel covers its ink, in
-  windows from 320 by 320 to 1280 by 1024, though one can overlap the blank edge of its paper.
+  windows from 320 by 320 to 1280 by 1024, though one can overlap the blank edge of its paper. In
+  those windows, no control takes the place of *Lead me there* when the message is found.
 
 **The message stays hidden until its turn.**
 - Proved: until it's found, the guide's words don't depend on it. Each tick of a walk finds at most
@@ -74,22 +85,45 @@ painting and all handling of input is only tested. The tests of painting read th
 
 **A shared link rebuilds the same garden.**
 - Proved: a link's code reads back as exactly the message, clues and seed that went into it. The
-  compiler checks that the garden is worked out from those alone.
-- Only tested: a link that's cut short, or has a wrong letter that changes what it holds, is refused.
+  compiler checks that the garden is worked out from those alone. A new code ends in a letter or
+  digit. Nothing is taken off the end of an older one, which may end in `-` or `_`.
+- Only tested: a link that has lost any of what it holds, or has a wrong letter that changes that, is
+  refused. Any run of `. , ; : ! ? ) ] > ' "` or spaces after it is ignored, plain or percent-encoded.
   One old link and 24 other gardens still have every scrap in the same place.
+
+**Coming back counts only what was found in that very garden.**
+- Proved: a saved bookmark counts for some finds only if it's the SHA-256 hash of that number and this
+  garden's code. A resumed walk has the finds that it's given, and stands on the last one's spot.
+- Only tested: different gardens have different bookmarks, the page saves one at each find and resumes
+  from it, and the walker then faces the picture.
+
+**Once a garden is forgotten, only its link brings it back.**
+- Proved: a draft is only erased by *Forget this garden* after a yes.
+- Only tested: the draft, any unreadable copy and that tab's walk of it are erased. No tab's Undo
+  brings it back, and nor does a tab that was asleep. Another tab's walk, or one of an earlier draft,
+  leaves its bookmark, which holds no message or clue but could confirm an exact guess at them.
 
 ## What the brief left open
 
 - Pictures are found in order. One whose turn hasn't come blows about when you near its spot, so
-  that nobody stumbles on the message. A reload starts the walk again.
+  that nobody stumbles on the message.
 - Someone who stops within about a meter of the spot is eased onto it, and turned to the picture.
 - The scraps are the same on every device, but the letters on them are in that device's fonts.
-- On the scraps, each line that's typed runs the way of its first letter, as it does in the box. The
-  guide shows the message as one paragraph.
-- Drawing needs a pointer. With only a keyboard, the clues are the ready-made ones.
+- On the scraps and in the guide, each line that's typed runs the way of its first letter, as it does
+  in the box. A message that's too tall for the guide scrolls there.
 - A link isn't encrypted. Anyone who has it can walk the garden, or decode it.
 - A clue holds 300 points, counted after its lines are thinned, so that links stay short.
 - If a device asks for less motion, the breeze, the lights and the preview's camera hold still.
+
+## Limits
+
+- There's no keyboard pen. With only a keyboard, the clues are the ready-made ones.
+- *Replant* can't be undone.
+- Tabs share one draft. An edit in a second tab clears the first's Undo, and takes it back to clue 1.
+  If the browser can't save, each tab has its own draft, which has to be forgotten there.
+- A draft that can't be read gives way to the sample, and the next edit saves over it. A browser
+  that's killed can lose a minute of saves.
+- The longest links are about 8,000 characters, which some chat apps may cut short.
 
 ## The code
 

@@ -42,6 +42,7 @@ pub view Maker() {
   </main>
 }
 
+// With autocomplete on, a browser may keep what was typed, and put it back once it's forgotten.
 view Message(...section) {
   live count = character_count(draft.secret.message)
 
