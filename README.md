@@ -98,7 +98,7 @@ reaches the canvas, and all handling of input, is only tested. The tests of pain
   from it, and the walker then faces the picture.
 
 **Once a garden is forgotten, only its link brings it back.**
-- Proved: a draft is only erased by *Forget this garden* after a yes.
+- Proved: *Forget this garden* acts only after a yes.
 - Only tested: the draft, any unreadable copy and that tab's walk of it are erased. No tab's Undo
   brings it back, and nor does a tab that was asleep. Another tab's walk, or one of an earlier draft,
   leaves its bookmark, which holds no message or clue but could confirm an exact guess at them.
