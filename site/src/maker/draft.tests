@@ -141,3 +141,20 @@ test "a garden that couldn't be saved isn't forgotten when its tab is shown agai
   tab.show()
   expect tab.value("Your message") == question
 }
+
+test "a forgotten garden can't be undone in a tab that slept until the next one was begun" {
+  set_time_limit(180s)
+  tab = open_maker()
+  tab.type("Your message", question)
+  if each(true, false) {
+    for key in ["ctrl+a", "backspace"] { tab.press_in("Your message", key) }
+  }
+
+  tab.hide()
+  tab.store(:local, "draft", "\"{samples.question_code}\"", is_heard: false)
+  tab.show()
+  for key in ["ctrl+z", "ctrl+z", "ctrl+shift+z", "ctrl+shift+z"] {
+    tab.press_in("Your message", key)
+    expect tab.value("Your message") == "Will you marry me?"
+  }
+}
