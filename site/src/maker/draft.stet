@@ -17,6 +17,7 @@ live saved = storage.slot(storage_key, "", on.outside_change: load())
 
 var draft = Draft(link.decode(@saved.value) else example())
 pub var history = History<Board>.new()
+pub var times_replaced = 0
 pub var times_forgotten = 0
 
 pub live board = @draft.board
@@ -40,15 +41,20 @@ fn example() -> Secret {
 
 fn any_seed() -> u16 { u16(Random.below(65_536)) }
 
-// The history is cleared, or Undo would erase the other tab's work.
 fn load() {
   if Storage.get(:local, storage_key) is none {
     start_over()  // It has been forgotten.
     return
   }
 
-  @draft = Draft(link.decode(@saved.value) else return)
+  replace_with(link.decode(@saved.value) else return)
+}
+
+// The history is cleared, or Undo would erase another tab's work, or bring back a forgotten garden.
+fn replace_with(other: Secret) {
+  @draft = Draft(other)
   @history.clear()
+  @times_replaced += 1
 }
 
 // A tab that was frozen, or left for another page, may not have heard that its garden is forgotten.
@@ -60,8 +66,7 @@ task catch_up {
 }
 
 fn start_over() {
-  @draft = Draft(example())
-  @history.clear()
+  replace_with(example())
   @times_forgotten += 1
 }
 

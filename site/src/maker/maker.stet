@@ -25,7 +25,7 @@ pub view Maker() {
       </header>
       // The keys take a forgotten garden out of the box's own undo, and close its link.
       <Message
-        key={draft.times_forgotten}
+        key={draft.times_replaced}
         on.focusin={@is_on_clues = false}
         on.input={@is_on_clues = false}
       />
