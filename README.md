@@ -12,6 +12,11 @@ experimental, and it has only been tried in Chromium.
 pick ready-made ones, and drag them into order. *Replant* lays out another garden. Then *Try the
 walk*, or *Get the link*.
 
+A clue may have a drawing, one line of up to 40 characters, or both. Its words hang between the
+drawing and the arrow, on the paper of the first stroke, or on rose. *To* and *From* take up to 24
+characters each, and head the welcome. A box with nothing to see in it counts as empty. Too much is
+never cut, but can't be sent. *Undo* covers the clues and their words, and not the message or names.
+
 Your draft is kept in your browser until you choose *Forget this garden*, which asks first, and then
 brings back the sample in every tab. Links that you've copied still work, and the browser's own
 history may still hold a link that you tried.
@@ -19,6 +24,7 @@ history may still hold a link that you tried.
 **To walk one,** open the link. Tap the lawn to walk and drag to look around, or use the arrow keys,
 WASD or the wheel. Follow the fireflies to the footprints, and stand still. Each clue has an arrow to
 the next spot, which reads like a road sign: up is ahead. *Lead me there* does the walking for you.
+Once a clue is found, and not before, its words join up, and the guide and the tray give them too.
 
 A tab remembers the latest walk in which something was found. If you come back to that garden, *Carry
 on* stands you at your last find, as dismissing the welcome does, and *Start again* forgets your finds.
@@ -54,6 +60,10 @@ reaches the canvas, and all handling of input, is only tested. The tests of pain
   painted, ink that's too wide or tall is squeezed into its room, and a line that wraps keeps its
   direction. A message with nothing to see is refused, and one that's too long is refused and not
   cut. No two keyboard characters are painted alike. The guide keeps each line and its direction.
+
+**A clue's words keep every character, and hang with that clue and no other.**
+
+**Nobody is shown a clue's words before finding it.**
 
 **Viewpoints are on walkable ground.**
 - Proved: each is inside the hedge, and clear of the pond, beds, trees and lamps. So is the gate. A
@@ -111,6 +121,8 @@ reaches the canvas, and all handling of input, is only tested. The tests of pain
 - The scraps are the same on every device, but the letters on them are in that device's fonts.
 - On the scraps and in the guide, each line that's typed runs the way of its first letter, as it does
   in the box. A message that's too tall for the guide scrolls there.
+- A garden with no words or names has the link that it had before there were any. A link whose words
+  or names are too long, or have a line break, is refused as damaged.
 - A link isn't encrypted. Anyone who has it can walk the garden, or decode it.
 - A clue holds 300 points, counted after its lines are thinned, so that links stay short.
 - If a device asks for less motion, the breeze, the lights and the preview's camera hold still.
