@@ -9,6 +9,10 @@ import ./rules/stamps { Stamp }
 pub const question_code = "AQBN_1dpbGwgeW91IG1hcnJ5IG1lPz-btyo"
 pub const signed_code = "AQBN_01hcnJ5IG1lClNhbU258Mg"
 
+// So has this, from before clues had words. It has seed 77, a house, a star and the same question.
+pub const house_and_star_code =
+  "AQBNAygoeMjIKMhuKG7IyP3-BHi0FNw8eBTSWlrSFP3-_1dpbGwgeW91IG1hcnJ5IG1lP8Igi8Y"
+
 pub fn proposal() -> Secret {
   Secret {
     seed: 14,

@@ -1,3 +1,4 @@
+import ../samples
 import ./garden
 import ./stamps { Stamp }
 
@@ -89,6 +90,26 @@ test "a link that has been sent goes on giving the same garden" {
   expect crc.crc32(0, places) == 628223807
 }
 
+fn described(grown: garden.Garden) -> Text {
+  var all = ""
+  for it in grown.grounds.features { all.add("{it.kind.name} {it.spot.east} {it.spot.north} ") }
+  for it in grown.grounds.viewpoints {
+    all.add("{it.spot.east} {it.spot.north} {it.heading.east} {it.heading.north} ")
+  }
+
+  for picture in grown.pictures {
+    for it in picture.sheet.lines { all.add("{it.text} {it.up} {it.width} {it.size} ") }
+    for it in picture.sheet.traces.flat_map(line => line.marks) { all.add("{it.across} {it.up} ") }
+
+    for scrap in picture.scraps {
+      all.add("{scrap.paper.name} {scrap.whim} ")
+      for it in scrap.corners { all.add("{it.mark.across} {it.mark.up} {it.depth} ") }
+    }
+  }
+
+  all
+}
+
 // The same goes for this, which also pins the viewpoints, the ink, the line breaks and the colors.
 test "links with any number of clues go on giving the same gardens" {
   messages: List<Text> = [
@@ -101,23 +122,14 @@ test "links with any number of clues go on giving the same gardens" {
   for index in 0..24 {
     clues = List.filled_by(index % 6, i => sent().clues[i % 2])
     grown = garden.grow(Secret { seed: u16(index * 2849), clues, message: messages[index / 6] })
-    for it in grown.grounds.features { all.add("{it.kind.name} {it.spot.east} {it.spot.north} ") }
-    for it in grown.grounds.viewpoints {
-      all.add("{it.spot.east} {it.spot.north} {it.heading.east} {it.heading.north} ")
-    }
-
-    for picture in grown.pictures {
-      for it in picture.sheet.lines { all.add("{it.text} {it.up} {it.width} {it.size} ") }
-      for it in picture.sheet.traces.flat_map(line => line.marks) {
-        all.add("{it.across} {it.up} ")
-      }
-
-      for scrap in picture.scraps {
-        all.add("{scrap.paper.name} {scrap.whim} ")
-        for it in scrap.corners { all.add("{it.mark.across} {it.mark.up} {it.depth} ") }
-      }
-    }
+    all.add(described(grown))
   }
 
   expect crc.crc32(0, all) == 696440493
+}
+
+test "a link from before clues had words keeps its code, and every scrap" {
+  secret = decode(samples.house_and_star_code) else panic("the link should be readable")
+  expect encode(secret) == samples.house_and_star_code
+  expect crc.crc32(0, described(garden.grow(secret))) == 4169632496
 }
