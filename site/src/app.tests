@@ -1,7 +1,7 @@
 import test_tabs { BoundingBox, BrowserTab, css }
 import ./pixels { Screen }
 import ./rules/garden { grow }
-import ./rules/secret { Dot, Drawing, Secret, Stroke }
+import ./rules/secret { Clue, Dot, Drawing, Secret, Stroke }
 import ./rules/sheet { Sheet }
 import ./samples { open_slowly, proposal, question_code }
 
@@ -67,9 +67,13 @@ const heights = [320, 390, 480, 568, 667, 800, 1024]
 // Its clues reach each corner of the pad, and its message is as wide and as tall as any can be.
 fn largest_secret() -> Secret {
   edge: List<(u8, u8)> = [(0, 0), (120, 0), (239, 0), (239, 120), (239, 239), (0, 239), (0, 120)]
-  clue = Drawing { strokes: [Stroke { paper: :fern, dots: edge.map(((x, y)) => Dot { x, y }) }] }
+  drawing = Drawing { strokes: [Stroke { paper: :fern, dots: edge.map(((x, y)) => Dot { x, y }) }] }
   long = "💍".repeat(18)
-  Secret { seed: 7, clues: List.filled(5, clue), message: "{long}\n\n{"\n {long}".repeat(3)}" }
+  Secret {
+    seed: 7,
+    clues: List.filled(5, Clue { drawing }),
+    message: "{long}\n\n{"\n {long}".repeat(3)}",
+  }
 }
 
 fn open_as_draft(secret: Secret) -> BrowserTab {

@@ -14,11 +14,7 @@ pub const house_and_star_code =
   "AQBNAygoeMjIKMhuKG7IyP3-BHi0FNw8eBTSWlrSFP3-_1dpbGwgeW91IG1hcnJ5IG1lP8Igi8Y"
 
 pub fn proposal() -> Secret {
-  Secret {
-    seed: 14,
-    clues: [Stamp.house.drawing(), Stamp.ring.drawing()],
-    message: "Zoë, marry me? 💍",
-  }
+  Secret { seed: 14, clues: [Stamp.house.clue(), Stamp.ring.clue()], message: "Zoë, marry me? 💍" }
 }
 
 // Painting is slow without a GPU, so the tests ask for few frames.

@@ -3,7 +3,7 @@ import icons { Icon }
 import extra/sortable { Sortable }
 import widgets/toasts
 import ../doodle { Doodle }
-import ../rules/board { Clue }
+import ../rules/board { Card }
 import ../rules/secret { Drawing, Paper, Stroke, most_clues }
 import ../rules/stamps { Stamp }
 import ./draft
@@ -17,7 +17,7 @@ pub view Clues(...section) {
       <span class="eyebrow">"Clues on the way"</span>
       <button
         class="small"
-        disabled={draft.board.clues.size >= most_clues}
+        disabled={draft.board.cards.size >= most_clues}
         on.click={draft.add_clue()}
       >
         <Icon name={icons.plus}/>
@@ -26,28 +26,33 @@ pub view Clues(...section) {
     </div>
     <Sortable
       class="clues"
-      items={draft.board.clues}
-      id={clue => clue.id}
-      name={clue => name_of(clue)}
+      items={draft.board.cards}
+      id={card => card.id}
+      name={card => name_of(card)}
       label="Clues, in order"
       flow={:across}
       on.move={draft.move_clue(value)}
     >
-      view row(clue) {
+      view row(card) {
         <button
           class="plain clue"
-          aria-label={name_of(clue)}
-          aria-pressed={clue.id == draft.board.chosen_id}
-          on.click={draft.choose_clue(clue.id)}
+          aria-label={name_of(card)}
+          aria-pressed={card.id == draft.board.chosen_id}
+          on.click={draft.choose_clue(card.id)}
         >
-          <Doodle drawing={clue.drawing}/>
+          <Doodle drawing={card.clue.drawing}/>
         </button>
       }
     </Sortable>
     <div class="easel">
       <Papers chosen={edit @paper}/>
       if draft.board.chosen() is some(clue) {
-        <Pad key={clue.id} drawing={clue.drawing} paper={@paper} on.stroke={add_stroke(value)}/>
+        <Pad
+          key={draft.board.chosen_id}
+          drawing={clue.drawing}
+          paper={@paper}
+          on.stroke={add_stroke(value)}
+        />
       } else {
         <p class="empty">"With no clues, the walk goes straight to your message."</p>
       }
@@ -57,8 +62,8 @@ pub view Clues(...section) {
   </section>
 }
 
-fn name_of(clue: Clue) -> Text {
-  "Clue {1 + (draft.board.clues.find_where(other => other.id == clue.id) else 0)}"
+fn name_of(card: Card) -> Text {
+  "Clue {1 + (draft.board.cards.find_where(other => other.id == card.id) else 0)}"
 }
 
 fn add_stroke(stroke: Stroke) {
@@ -83,7 +88,7 @@ view Papers(edit chosen: Paper) {
 }
 
 view Tools() {
-  live has_none = draft.board.clues.is_empty()
+  live has_none = draft.board.cards.is_empty()
 
   <div class="tools">
     <Tool label="Undo" disabled={not draft.history.can_undo()} on.click={draft.step_back()}>
@@ -113,7 +118,7 @@ view Stamps() {
         class="plain"
         aria-label={stamp.label}
         data-tip={stamp.label}
-        disabled={draft.board.clues.is_empty()}
+        disabled={draft.board.cards.is_empty()}
         on.click={draft.redraw(stamp.drawing())}
       >
         <Doodle drawing={stamp.drawing()}/>

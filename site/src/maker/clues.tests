@@ -1,6 +1,6 @@
 import test_tabs { BrowserTab, css, wait }
 import ../rules/link
-import ../rules/secret { Dot, Secret }
+import ../rules/secret { Clue, Dot, Secret }
 import ../samples { open_slowly, shared_secret }
 
 with test_tabs
@@ -27,7 +27,7 @@ test "a new clue has to be drawn on, and the link holds what was drawn" {
   draw(tab, [(20, 30), (60, 30), (100, 30), (100, 300)])
   expect tab.attribute(css(".pad .ink"), "points") == "20,30 100,30 100,239"
   expect tab.is_visible("Clue 4, from its spot")
-  expect shared_secret(tab).clues[3].strokes
+  expect shared_secret(tab).clues[3].drawing.strokes
     == [stroke_of(:fern, [(20, 30), (100, 30), (100, 239)])]
 }
 
@@ -42,7 +42,7 @@ test "a second finger adds nothing, and an interrupted stroke is kept" {
   tab.finger_move(css(".pad"), 100.0, 20.0)
   tab.cancel_touch()
   draw(tab, [(50, 50)])
-  expect shared_secret(tab).clues[0].strokes
+  expect shared_secret(tab).clues[0].drawing.strokes
     == [stroke_of(:rose, [(20, 20), (100, 20)]), stroke_of(:rose, [(50, 50)])]
 }
 
@@ -78,7 +78,7 @@ test "however strokes end, each is in the link once, and the pad takes the next"
   }
 
   expect tab.count(css(".pad .ink")) == 2
-  expect shared_secret(tab).clues[0].strokes
+  expect shared_secret(tab).clues[0].drawing.strokes
     == [stroke_of(:rose, [(20, 20), (100, 20)]), stroke_of(:rose, [(20, 70), (100, 20)])]
 }
 
@@ -86,12 +86,12 @@ test "stamping and removing can be undone and redone, and what's undone is saved
   set_time_limit(180s)
   tab = open_slowly("/")
   for button in ["Clue 2", "Heart", "Heart", "Remove this clue"] { tab.click(button) }
-  expect shared_secret(tab).clues == [Stamp.cup.drawing(), Stamp.ring.drawing()]
+  expect shared_secret(tab).clues == [Stamp.cup.clue(), Stamp.ring.clue()]
   for _ in 0..2 { tab.click("Undo") }
   expect tab.is_disabled("Undo")
   tab.click("Redo")
   tab.reload()
-  expect shared_secret(tab).clues == [Stamp.cup, Stamp.heart, Stamp.ring].map(it => it.drawing())
+  expect shared_secret(tab).clues == [Stamp.cup, Stamp.heart, Stamp.ring].map(it => it.clue())
 }
 
 test "there can be from no clues to five" {
@@ -110,11 +110,11 @@ test "a clue that runs out of ink says so, and can still be sent" {
   tab.store(
     :local,
     "draft",
-    "\"{link.encode(Secret { seed: 1, clues: [nearly_full], message: "?" })}\"",
+    "\"{link.encode(Secret { seed: 1, clues: [Clue { drawing: nearly_full }], message: "?" })}\"",
   )
   draw(tab, [(20, 20), (100, 20), (100, 100)])
   expect tab.is_visible("This clue is out of ink. Undo a line to get some back.")
-  expect shared_secret(tab).clues[0].strokes[1] == stroke_of(:rose, [(20, 20), (100, 20)])
+  expect shared_secret(tab).clues[0].drawing.strokes[1] == stroke_of(:rose, [(20, 20), (100, 20)])
 }
 
 test "a clue that's moved stays chosen, and the link has the new order" {
@@ -124,7 +124,7 @@ test "a clue that's moved stays chosen, and the link has the new order" {
   for key in ["right", "space"] { tab.press(key) }
   wait(500ms)
   expect tab.attribute("Clue 2", "aria-pressed") == "true"
-  expect shared_secret(tab).clues == [Stamp.boat, Stamp.cup, Stamp.ring].map(it => it.drawing())
+  expect shared_secret(tab).clues == [Stamp.boat, Stamp.cup, Stamp.ring].map(it => it.clue())
 }
 
 test "five clues fit on a phone" {

@@ -24,7 +24,7 @@ pub live board = @draft.board
 
 pub live secret = Secret {
   seed: @draft.seed,
-  clues: @draft.board.clues.map(clue => clue.drawing),
+  clues: @draft.board.cards.map(card => card.clue),
   message: @draft.message,
 }
 
@@ -35,7 +35,7 @@ fn Draft.new(secret: Secret) -> Draft {
 }
 
 fn example() -> Secret {
-  clues = [Stamp.cup, Stamp.boat, Stamp.ring].map(stamp => stamp.drawing())
+  clues = [Stamp.cup, Stamp.boat, Stamp.ring].map(stamp => stamp.clue())
   Secret { seed: any_seed(), clues, message: "Will you marry me?" }
 }
 
@@ -108,7 +108,7 @@ pub fn add_clue() { change_board(it => it.add()) }
 pub fn remove_clue() { change_board(it => it.remove()) }
 
 pub fn move_clue(move: sortable.Move<Int>) {
-  change_board(it => move.apply(edit it.clues, clue => clue.id))
+  change_board(it => move.apply(edit it.cards, card => card.id))
 }
 
 pub fn redraw(drawing: Drawing) { change_board(it => it.redraw(drawing)) }

@@ -78,7 +78,7 @@ test "nothing that's done in any tab brings a forgotten garden back" {
   for it in tabs {
     kept = shared_secret(it)
     expect kept.message == "Will you marry me?"
-    expect kept.clues == [Stamp.cup, Stamp.boat, Stamp.ring].map(stamp => stamp.drawing())
+    expect kept.clues == [Stamp.cup, Stamp.boat, Stamp.ring].map(stamp => stamp.clue())
   }
 }
 

@@ -4,7 +4,7 @@ import ../rules/stamps { Stamp }
 
 // How far each corner of a picture's scraps is drawn from its place on the sheet, in pixels.
 fn misses(index: Int, sidestep: F64) -> List<F64> {
-  grown = garden.grow(Secret { seed: 3, clues: [Stamp.boat.drawing()], message: "Sail away?" })
+  grown = garden.grow(Secret { seed: 3, clues: [Stamp.boat.clue()], message: "Sail away?" })
   exact = Pose.at(grown.viewpoint(index))
   camera = Camera(exact.moved(exact.facing + 1.57, sidestep), 1600.0, 1000.0, 0.0)
   grown.pictures[index].scraps.flat_map(scrap => scrap.corners).map(corner => {
@@ -37,7 +37,7 @@ test "a tap on the lawn finds the place that's drawn there" {
 // With seed 312, the paper for the widest line comes within 6 of the sheet's edge.
 test "from its viewpoint, all of the widest and tallest picture is on any screen" {
   message = each("💍".repeat(20), "💍".repeat(70), "W\nW\nW\nW\nW\nW")
-  grown = garden.grow(Secret { seed: each(1, 312), clues: [Stamp.star.drawing()], message })
+  grown = garden.grow(Secret { seed: each(1, 312), clues: [Stamp.star.clue()], message })
   screens = [(280.0, 900.0), (390.0, 844.0), (768.0, 860.0), (844.0, 300.0), (3440.0, 1440.0)]
   for index, picture in grown.pictures {
     for (width, height) in screens {

@@ -175,7 +175,7 @@ test "each typed line runs the way of its first letter, whatever its later rows 
 
 test "on an upright phone, each of five clues is painted with its own strokes" {
   set_time_limit(180s)
-  secret = Secret { seed: 7, clues: Stamp.all[..5].map(stamp => stamp.drawing()), message: "?" }
+  secret = Secret { seed: 7, clues: Stamp.all[..5].map(stamp => stamp.clue()), message: "?" }
   marks = garden.grow(secret).pictures.map(it => it.sheet.traces.flat_map(line => line.marks))
   tab = enter(secret)
   tab.resize(390, 800)

@@ -45,7 +45,7 @@ fn solid_percent(tab: BrowserTab) -> Int {
 
 test "from its own spot, the message is blown apart before its turn, and whole after" {
   set_time_limit(180s)
-  secret = Secret { seed: 23, clues: [Stamp.house.drawing()], message: "███" }
+  secret = Secret { seed: 23, clues: [Stamp.house.clue()], message: "███" }
   grown = garden.grow(secret)
   (clue, message) = (Pose.at(grown.viewpoint(0)), Pose.at(grown.viewpoint(1)))
   tab = enter(secret)
@@ -83,7 +83,7 @@ test "scraps behind a picture dim when it's found" {
   set_time_limit(180s)
   secret = Secret {
     seed: 59,
-    clues: List.filled(3, Stamp.heart.drawing()),
+    clues: List.filled(3, Stamp.heart.clue()),
     message: "Will you marry me?",
   }
 

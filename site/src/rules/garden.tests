@@ -1,8 +1,8 @@
-import ./secret { Dot, Drawing, Stroke }
+import ./secret { Clue, Dot, Drawing, Stroke }
 import ./stamps { Stamp }
 
 fn full_garden(seed: u16) -> Garden {
-  grow(Secret { seed, clues: Stamp.all[..5].map(stamp => stamp.drawing()), message: "Prom? 💃" })
+  grow(Secret { seed, clues: Stamp.all[..5].map(stamp => stamp.clue()), message: "Prom? 💃" })
 }
 
 test "a picture's scraps are spread through the depth of its wedge" {
@@ -46,7 +46,7 @@ test "each clue's arrow points at the next viewpoint" {
   }
 }
 
-type Clues = List<Drawing> where it.size <= 5
+type Drawings = List<Drawing> where it.size <= 5
 
 // This works the scale out from the drawing, and knows nothing of how a sheet is made.
 fn expect_likeness(picture: Picture, clue: Drawing) {
@@ -69,9 +69,9 @@ test "five clues are hung in the order that they were given" {
   }
 }
 
-test "any clue's picture has the shape that was drawn" (seed: u16, clues: Clues) {
-  garden = grow(Secret { seed, clues, message: "?" })
-  for index, clue in clues { expect_likeness(garden.pictures[index], clue) }
+test "any clue's picture has the shape that was drawn" (seed: u16, drawings: Drawings) {
+  garden = grow(Secret { seed, clues: drawings.map(drawing => Clue { drawing }), message: "?" })
+  for index, drawing in drawings { expect_likeness(garden.pictures[index], drawing) }
 }
 
 // Each stroke is tried along its middle, and out to the edges of its ink.
@@ -103,6 +103,6 @@ test "all the ink of five clues and their arrows is on exactly one hanging scrap
 test "any stroke is on hanging scraps, even a lone dot" (seed: u16, from: Dot, to: Dot, lone: Dot) {
   strokes = [Stroke { paper: :iris, dots: [from, to] }, Stroke { paper: :fern, dots: [lone] }]
   expect_ink_on_scraps(
-    grow(Secret { seed, clues: [Drawing { strokes }], message: "?" }).pictures[0]
+    grow(Secret { seed, clues: [Clue { drawing: Drawing { strokes } }], message: "?" }).pictures[0]
   )
 }

@@ -1,8 +1,8 @@
-import ./secret { Dot, Drawing, Secret, Stroke }
+import ./secret { Clue, Dot, Drawing, Secret, Stroke }
 
 pub fn garden_of(seed: u16, clue_count: Size) -> Garden {
   dot = Drawing { strokes: [Stroke { paper: :rose, dots: [Dot { x: 1, y: 1 }] }] }
-  garden.grow(Secret { seed, clues: List.filled(clue_count, dot), message: "?" })
+  garden.grow(Secret { seed, clues: List.filled(clue_count, Clue { drawing: dot }), message: "?" })
 }
 
 pub fn near(grown: Garden, picture: Int, distance: F64, found: Size = 0) -> Hunt {

@@ -5,7 +5,7 @@
 // paper, its dots' x's, their y's and then `stroke_end`.
 import codec
 import crc
-import ./secret { Dot, Drawing, Paper, Secret, Stroke, pad_size }
+import ./secret { Clue, Dot, Drawing, Paper, Secret, Stroke, pad_size }
 
 // Links that have been sent rely on `garden.grow` too. If that changes, so must this number.
 const version: u8 = 1
@@ -99,13 +99,15 @@ fn read_secret(bytes: [u8]) -> Secret? {
   Secret { seed, clues: read_clues(clues), message: try message.utf8() }
 }
 
-fn clues_bytes(clues: [Drawing]) -> List<u8> {
+fn clues_bytes(clues: [Clue]) -> List<u8> {
   claim read_clues(result) == clues, not result.has(clues_end)
 
-  join_parts(clues.map(drawing_bytes), clue_end)
+  join_parts(clues.map(clue => drawing_bytes(clue.drawing)), clue_end)
 }
 
-fn read_clues(bytes: [u8]) -> List<Drawing> { split_parts(bytes, clue_end).map(read_drawing) }
+fn read_clues(bytes: [u8]) -> List<Clue> {
+  split_parts(bytes, clue_end).map(part => Clue { drawing: read_drawing(part) })
+}
 
 fn drawing_bytes(drawing: Drawing) -> List<u8> {
   claim read_drawing(result) == drawing, result.all(byte => byte < clue_end)

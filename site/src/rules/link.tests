@@ -3,11 +3,7 @@ import ./garden
 import ./stamps { Stamp }
 
 fn sample() -> Secret {
-  Secret {
-    seed: 513,
-    clues: [Stamp.cup.drawing(), Stamp.ring.drawing()],
-    message: "Zoë,\n結婚? 💍",
-  }
+  Secret { seed: 513, clues: [Stamp.cup.clue(), Stamp.ring.clue()], message: "Zoë,\n結婚? 💍" }
 }
 
 test "a secret comes back from its code" (secret: Secret) {

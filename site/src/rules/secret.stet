@@ -28,7 +28,9 @@ pub data Stroke { paper: Paper, dots: List<Dot> }
 
 pub data Drawing { strokes: List<Stroke> = [] }
 
-pub data Secret { seed: u16, clues: List<Drawing>, message: Text }
+pub data Clue { drawing: Drawing = Drawing {} }
+
+pub data Secret { seed: u16, clues: List<Clue>, message: Text }
 
 pub type Problem =
   | no_message
@@ -70,11 +72,11 @@ pub fn message_problem(message: Str) -> Problem? {
 pub fn Secret.problem(self) -> Problem? {
   if message_problem(@message) is some(problem) { return problem }
   if @clues.size > most_clues { return :too_many_clues }
-  if @clues.any(clue => max(clue.dot_count(), clue.strokes.size) > most_dots) {
+  if @clues.any(clue => max(clue.drawing.dot_count(), clue.drawing.strokes.size) > most_dots) {
     return :too_much_ink
   }
 
-  blank = try @clues.find_where(clue => clue.dot_count() == 0)
+  blank = try @clues.find_where(clue => clue.drawing.dot_count() == 0)
   :blank_clue(blank + 1)
 }
 

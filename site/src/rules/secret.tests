@@ -1,7 +1,7 @@
 const dot = Drawing { strokes: [Stroke { paper: :rose, dots: [Dot { x: 5, y: 5 }] }] }
 
 fn problem_with(message: Str, clues: [Drawing] = []) -> Problem? {
-  Secret { seed: 0, clues, message }.problem()
+  Secret { seed: 0, clues: clues.map(drawing => Clue { drawing }), message }.problem()
 }
 
 test "a message has from one to eighty characters, on up to six lines" {

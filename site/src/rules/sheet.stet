@@ -1,6 +1,6 @@
 // A picture while it's still flat and whole.
 import ./lettering { Line }
-import ./secret { Drawing, Paper }
+import ./secret { Clue, Drawing, Paper }
 import ./sight { Mark, Spot, Viewpoint }
 
 pub const ink_width = 15
@@ -17,14 +17,14 @@ pub data Trace { paper: Paper, marks: List<Mark> }
 pub data Sheet { traces: List<Trace> = [], lines: List<Line> = [] }
 
 // A clue has an arrow under it, which reads like a road sign: up is ahead, and down is behind.
-pub fn for_clue(drawing: Drawing, viewpoint: Viewpoint, next: Spot) -> Sheet {
+pub fn for_clue(clue: Clue, viewpoint: Viewpoint, next: Spot) -> Sheet {
   // No stroke or dot is lost, and only the arrow's two strokes are added.
-  claim result.traces.size == drawing.strokes.size + 2, result.lines.is_empty()
-  claim every i, stroke in drawing.strokes {
+  claim result.traces.size == clue.drawing.strokes.size + 2, result.lines.is_empty()
+  claim every i, stroke in clue.drawing.strokes {
     result.traces[i].paper == stroke.paper and result.traces[i].marks.size == stroke.dots.size
   }
 
-  Sheet { traces: enlarged(drawing) + arrow(viewpoint, next) }
+  Sheet { traces: enlarged(clue.drawing) + arrow(viewpoint, next) }
 }
 
 fn enlarged(drawing: Drawing) -> List<Trace> {

@@ -1,6 +1,6 @@
 // Ready-made clues, for anyone who would rather not draw, or has no pointer to draw with.
 import math { tau }
-import ./secret { Dot, Drawing, Paper, Stroke }
+import ./secret { Clue, Dot, Drawing, Paper, Stroke }
 
 pub table Stamp | label: Str {
   cup           | "Coffee cup"
@@ -11,6 +11,8 @@ pub table Stamp | label: Str {
   heart         | "Heart"
   ring          | "Ring"
 }
+
+pub fn Stamp.clue(self) -> Clue { Clue { drawing: @drawing() } }
 
 pub fn Stamp.drawing(self) -> Drawing {
   strokes: List<Stroke> = match self {

@@ -1,6 +1,6 @@
 import random
 import ./lettering
-import ./secret { Dot, Drawing, Stroke }
+import ./secret { Clue, Dot, Drawing, Stroke }
 import ./sight { Spot, Viewpoint, headings }
 
 // The point is nudged off the whole numbers, so that it's never exactly on an edge.
@@ -19,7 +19,7 @@ test "all of a clue's ink is on exactly one piece" (seed: u16, from: Dot, to: Do
   var dice = random.new(seed)
   viewpoint = Viewpoint { spot: Spot { east: 0, north: 0 }, heading: headings[seed % 36] }
   drawing = Drawing { strokes: [Stroke { paper: :iris, dots: [from, to] }] }
-  whole = sheet.for_clue(drawing, viewpoint, Spot { east: 700, north: 0 })
+  whole = sheet.for_clue(Clue { drawing }, viewpoint, Spot { east: 700, north: 0 })
   pieces = tear(whole, edit dice)
   for line in whole.traces {
     (a, b) = (line.marks[0], line.marks[1])

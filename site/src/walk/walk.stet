@@ -12,7 +12,7 @@ import ../plan { Plan }
 import ../rules/garden { Garden, grow }
 import ../rules/guide
 import ../rules/hunt { Hunt }
-import ../rules/secret { Drawing, Secret }
+import ../rules/secret { Clue, Secret }
 import ./chime
 import ./keys
 import ./progress
@@ -151,7 +151,7 @@ pub view Walk(secret: Secret, is_own: Bool) {
   </main>
 }
 
-view Finds(clues: [Drawing], found: Int, on.choose: Size) {
+view Finds(clues: [Clue], found: Int, on.choose: Size) {
   for picture in 0..=clues.size {
     if picture >= found {
       <span class="find unfound" role="img" aria-label="Not found yet">"?"</span>
@@ -161,7 +161,7 @@ view Finds(clues: [Drawing], found: Int, on.choose: Size) {
         aria-label="Go back to clue {picture + 1}"
         on.click={on.choose(picture)}
       >
-        <Doodle drawing={clue}/>
+        <Doodle drawing={clue.drawing}/>
       </button>
     } else {
       <button class="find ghost" aria-label="Go back to the message" on.click={on.choose(picture)}>

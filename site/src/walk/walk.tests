@@ -101,7 +101,7 @@ test "the map and the tray show only what's been found, and the tray leads back"
 
 test "on a phone held sideways, the tray doesn't hide the top of a clue" {
   set_time_limit(180s)
-  secret = Secret { ..proposal(), clues: List.filled(5, Stamp.cup.drawing()) }
+  secret = Secret { ..proposal(), clues: List.filled(5, Stamp.cup.clue()) }
   tab = enter(secret)
   tab.resize(568, 320)
   be_led_to(tab, "Clue 1 of 5")
@@ -241,7 +241,7 @@ test "each typed line has its own row and direction in the guide, even if it's b
 }
 
 fn three_clues() -> Secret {
-  Secret { ..proposal(), clues: proposal().clues + [Stamp.cup.drawing()] }
+  Secret { ..proposal(), clues: proposal().clues + [Stamp.cup.clue()] }
 }
 
 fn offers(tab: BrowserTab) -> List<Text> { tab.texts(css("dialog button")) }
@@ -327,8 +327,8 @@ test "nobody can carry on in a garden that differs in anything, or in another ta
   set_time_limit(180s)
   (tab, same) = (find_first_clue(), proposal())
   var moved = proposal(), recolored = proposal()
-  moved.clues[1].strokes[0].dots[0].x = 1
-  recolored.clues[1].strokes[0].paper = :iris
+  moved.clues[1].drawing.strokes[0].dots[0].x = 1
+  recolored.clues[1].drawing.strokes[0].paper = :iris
   for other in [
     Secret { ..same, seed: 15 },
     Secret { ..same, message: "{same.message} " },
