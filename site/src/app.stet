@@ -19,7 +19,7 @@ view Page() {
   if @code.is_empty() {
     <Maker/>
   } else if @shared is some(secret) and secret.problem() is none {
-    <Walk key={@code} secret={secret} is_own={secret == draft.secret}/>
+    <Walk key={@code} secret={secret.tidied()} is_own={secret.tidied() == draft.secret}/>
   } else {
     <DamagedLink/>
   }

@@ -14,6 +14,25 @@ test "a link that's cut short, or that holds no message, says so" {
   expect tab.is_visible("This link has lost some scraps") and tab.count(css("canvas")) == 0
 }
 
+test "a link whose words or names are too long, or have a line break, is damaged" {
+  set_time_limit(180s)
+  tab = open_slowly("/")
+  for (words, to, from, is_damaged) in [
+    ("W".repeat(41), "", "", true),
+    ("", "W".repeat(25), "", true),
+    ("", "", "W".repeat(25), true),
+    ("W".repeat(40), "W".repeat(24), "W".repeat(24), false),
+    ("A\nB", "", "", true),
+    ("", "A\rB", "", true),
+    ("", "", "\n", true),
+  ] {
+    var secret = Secret { ..proposal(), to, from }
+    secret.clues[1].words = words
+    tab.visit("/#{link.encode(secret)}")
+    expect tab.is_visible("This link has lost some scraps") == is_damaged
+  }
+}
+
 test "a link opens with the end of a sentence after it, but not with a letter more or less" {
   set_time_limit(180s)
   tab = open_slowly("/")

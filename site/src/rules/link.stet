@@ -3,16 +3,24 @@
 // A code is URL-safe base64 of these bytes: a version, the seed, the clues, `clues_end`, the
 // message and a checksum. Each clue is its strokes and then `clue_end`, and each stroke is its
 // paper, its dots' x's, their y's and then `stroke_end`.
+//
+// If there are any names or words, these come before that: `worded_version`, the two names and each
+// clue's words with `text_end` after each, and `texts_end`.
 import codec
 import crc
 import ./secret { Clue, Dot, Drawing, Paper, Secret, Stroke, pad_size }
 
-// Links that have been sent rely on `garden.grow` too. If that changes, so must this number.
+// Links that have been sent rely on `garden.grow` too. If that changes, so must these.
 const version: u8 = 1
+const worded_version: u8 = 2
 
 const stroke_end: u8 = 253
 const clue_end: u8 = 254
 const clues_end: u8 = 255
+
+// UTF-8 never uses these bytes, so they can end a text of any length, as a draft's may be.
+const text_end: u8 = 254
+const texts_end: u8 = 255
 
 // A chat app may drop a - or _ from the end of a link, so this follows one. Those only end a whole
 // group of four, and no base64 is one longer than that, so it can't be taken for data.
@@ -84,30 +92,71 @@ fn unsealed(bytes: [u8]) -> [u8]? {
 fn secret_bytes(secret: Secret) -> List<u8> {
   claim read_secret(result) == some(secret)
 
+  plain = plain_bytes(secret)
+  texts = texts_of(secret)
+  if texts.all(text => text.is_empty()) { return plain }
+  [worded_version] + texts_bytes(texts) + [texts_end] + plain
+}
+
+fn read_secret(bytes: [u8]) -> Secret? {
+  if bytes.first() != worded_version { return read_plain(bytes) }
+  (texts, some(plain)) = bytes[1..].cut(texts_end) else return none
+  with_texts(try read_plain(plain), try read_texts(texts))
+}
+
+fn texts_of(secret: Secret) -> List<Text> {
+  [secret.to, secret.from] + secret.clues.map(clue => clue.words)
+}
+
+fn with_texts(secret: Secret, texts: [Text]) -> Secret? {
+  if texts.size != secret.clues.size + 2 { return none }
+  clues = List.filled_by(secret.clues.size, i => Clue { ..secret.clues[i], words: texts[i + 2] })
+  Secret { ..secret, clues, to: texts[0], from: texts[1] }
+}
+
+fn texts_bytes(texts: [Text]) -> List<u8> {
+  claim read_texts(result) == some(texts), not result.has(texts_end)
+
+  join_parts(texts.map(text => concat([text])), text_end)
+}
+
+fn read_texts(bytes: [u8]) -> List<Text>? {
+  var texts = List<Text>()
+  for part in split_parts(bytes, text_end) { texts.push(try part.utf8()) }
+  texts
+}
+
+fn without_texts(secret: Secret) -> Secret {
+  clues = secret.clues.map(clue => Clue { drawing: clue.drawing })
+  Secret { seed: secret.seed, clues, message: secret.message }
+}
+
+fn plain_bytes(secret: Secret) -> List<u8> {
+  claim read_plain(result) == some(without_texts(secret))
+
   var bytes: List<u8> = [version]
   bytes.put_be16(secret.seed)
-  bytes.append(clues_bytes(secret.clues))
+  bytes.append(drawings_bytes(secret.clues.map(clue => clue.drawing)))
   bytes.push(clues_end)
   bytes.extend(secret.message)
   bytes
 }
 
-fn read_secret(bytes: [u8]) -> Secret? {
+fn read_plain(bytes: [u8]) -> Secret? {
   if bytes.first() != version { return none }
   seed = try bytes.be16(1)
-  (clues, some(message)) = bytes[3..].cut(clues_end) else return none
-  Secret { seed, clues: read_clues(clues), message: try message.utf8() }
+  (drawings, some(message)) = bytes[3..].cut(clues_end) else return none
+  clues = read_drawings(drawings).map(drawing => Clue { drawing })
+  Secret { seed, clues, message: try message.utf8() }
 }
 
-fn clues_bytes(clues: [Clue]) -> List<u8> {
-  claim read_clues(result) == clues, not result.has(clues_end)
+fn drawings_bytes(drawings: [Drawing]) -> List<u8> {
+  claim read_drawings(result) == drawings, not result.has(clues_end)
 
-  join_parts(clues.map(clue => drawing_bytes(clue.drawing)), clue_end)
+  join_parts(drawings.map(drawing_bytes), clue_end)
 }
 
-fn read_clues(bytes: [u8]) -> List<Clue> {
-  split_parts(bytes, clue_end).map(part => Clue { drawing: read_drawing(part) })
-}
+fn read_drawings(bytes: [u8]) -> List<Drawing> { split_parts(bytes, clue_end).map(read_drawing) }
 
 fn drawing_bytes(drawing: Drawing) -> List<u8> {
   claim read_drawing(result) == drawing, result.all(byte => byte < clue_end)

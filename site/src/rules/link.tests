@@ -46,12 +46,12 @@ test "however a code's bytes end, it ends in a letter or digit, and damage never
 }
 
 test "a code that's cut short is refused, and never gives part of a message" {
-  code = encode(sample())
+  code = encode(each(sample(), worded_sample()))
   for size in 0..code.size { expect decode(code[..size]) is none }
 }
 
 test "a code with a wrong letter is refused" {
-  code = encode(sample())
+  code = encode(each(sample(), worded_sample()))
   for at in 0..code.size {
     wrong = if code[at] is 'A'..='Z' { "z" } else { "A" }
     expect decode("{code[..at]}{wrong}{code[at + 1..]}") is none
@@ -61,6 +61,7 @@ test "a code with a wrong letter is refused" {
 test "a code that was made by hand can't cause a panic" (clues: [u8], message: [u8]) {
   body = concat([[version, 0, 0], clues, [stroke_end, clue_end, clues_end], message])
   _ = decode(codec.base64_url(sealed(body)))
+  _ = decode(codec.base64_url(sealed(concat([[worded_version], message, [texts_end], body]))))
 }
 
 fn sent() -> Secret {
@@ -128,4 +129,28 @@ test "a link from before clues had words keeps its code, and every scrap" {
   secret = decode(samples.house_and_star_code) else panic("the link should be readable")
   expect encode(secret) == samples.house_and_star_code
   expect crc.crc32(0, described(garden.grow(secret))) == 4169632496
+}
+
+fn worded_sample() -> Secret {
+  var secret = Secret { ..sample(), to: "שרה", from: " Jo\u{FF}" }
+  secret.clues[1].words = "Cafe\u{301} 💍"
+  secret
+}
+
+// If this fails, links with words that people have already sent can't be read.
+test "a link with words and names goes on meaning the same" {
+  secret = Secret { seed: 77, clues: [Clue { words: "Hi" }, Clue {}], message: "?", from: "Jo" }
+  body = concat([[2, 254], "Jo", [254], "Hi", [254, 254, 255], [1, 0, 77, 254, 254, 255], "?"])
+  expect secret_bytes(secret) == body and read_secret(body) == secret
+}
+
+test "a code needs just one text for each name and clue, and each has to be UTF-8" {
+  (texts, is_read) = each(
+    (concat([[text_end].repeat(3)]), false),
+    (concat([[text_end].repeat(4)]), true),
+    (concat([[text_end].repeat(5)]), false),
+    (concat([[0xC3], [text_end].repeat(4)]), false),
+  )
+  body = concat([[worded_version], texts, [texts_end], plain_bytes(sample())])
+  expect (read_secret(body) is not none) == is_read
 }

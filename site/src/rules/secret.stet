@@ -4,6 +4,8 @@ import unicode
 pub const most_clues = 5
 pub const most_characters = 80
 pub const most_lines = 6
+pub const longest_words = 40
+pub const longest_name = 24
 
 // This keeps a link short enough to paste into a chat.
 pub const most_dots = 300
@@ -28,9 +30,12 @@ pub data Stroke { paper: Paper, dots: List<Dot> }
 
 pub data Drawing { strokes: List<Stroke> = [] }
 
-pub data Clue { drawing: Drawing = Drawing {} }
+pub data Clue { drawing: Drawing = Drawing {}, words: Text = "" }
 
-pub data Secret { seed: u16, clues: List<Clue>, message: Text }
+pub data Secret { seed: u16, clues: List<Clue>, message: Text, to: Text = "", from: Text = "" }
+
+// A box that takes one line.
+pub type Field = to | from | words(clue_number: Int)
 
 pub type Problem =
   | no_message
@@ -39,6 +44,8 @@ pub type Problem =
   | too_many_clues
   | blank_clue(number: Int)
   | too_much_ink
+  | overfull(field: Field, excess: Int)
+  | line_break(field: Field)
 
 // A place beyond the pad gives a dot on its edge.
 pub fn Dot.nearest(x: F64, y: F64) -> Dot { Dot { x: nearest_step(x), y: nearest_step(y) } }
@@ -59,10 +66,39 @@ fn is_unseen(character: Char) -> Bool {
     or character == blank_braille
 }
 
+pub fn visible_part(text: Str) -> Str { unicode.trim_where(text, is_unseen) }
+
+// A box with nothing to see in it counts as empty. Any other keeps all that was typed.
+pub fn as_sent(text: Str) -> Str {
+  if visible_part(text).is_empty() { "" } else { text }
+}
+
+pub fn Secret.tidied(self) -> Secret {
+  clues = @clues.map(clue => Clue { ..clue, words: as_sent(clue.words) })
+  Secret { ..self, clues, to: as_sent(@to), from: as_sent(@from) }
+}
+
+pub fn Clue.is_blank(self) -> Bool { @drawing.dot_count() == 0 and as_sent(@words).is_empty() }
+
+fn is_line_break(character: Char) -> Bool {
+  character is '\n'..='\r' | '\u{85}' | '\u{2028}' | '\u{2029}'
+}
+
+pub fn Field.limit(self) -> Int {
+  if self is :words(_) { longest_words } else { longest_name }
+}
+
+pub fn Field.problem_with(self, text: Str) -> Problem? {
+  excess = character_count(text) - @limit()
+  if excess > 0 { return :overfull(self, excess) }
+  if text.chars.list().any(is_line_break) { return :line_break(self) }
+  none
+}
+
 // A message is never trimmed to fit.
 pub fn message_problem(message: Str) -> Problem? {
   excess = character_count(message) - most_characters
-  if unicode.trim_where(message, is_unseen).is_empty() { return :no_message }
+  if visible_part(message).is_empty() { return :no_message }
   if excess > 0 { return :too_long(excess) }
   if message.bytes.count(byte => byte == '\n') >= most_lines { return :too_many_lines }
   none
@@ -71,22 +107,40 @@ pub fn message_problem(message: Str) -> Problem? {
 // Why this can't be sent, if there's a reason.
 pub fn Secret.problem(self) -> Problem? {
   if message_problem(@message) is some(problem) { return problem }
+  if Field.to.problem_with(@to) is some(problem) { return problem }
+  if Field.from.problem_with(@from) is some(problem) { return problem }
   if @clues.size > most_clues { return :too_many_clues }
   if @clues.any(clue => max(clue.drawing.dot_count(), clue.drawing.strokes.size) > most_dots) {
     return :too_much_ink
   }
 
-  blank = try @clues.find_where(clue => clue.drawing.dot_count() == 0)
+  for index, clue in @clues {
+    if Field.words(index + 1).problem_with(clue.words) is some(problem) { return problem }
+  }
+
+  blank = try @clues.find_where(clue => clue.is_blank())
   :blank_clue(blank + 1)
 }
 
 pub fn Problem.advice(self) -> Text {
   match self {
     :no_message => "Write a message to hide."
-    :too_long(excess) => "The message is {excess.with_noun("character", "characters")} too long."
+    :too_long(excess) => "The message is {too_long_by(excess)}."
     :too_many_lines => "The message can have up to {most_lines} lines."
     :too_many_clues => "A garden has room for {most_clues} clues."
     :blank_clue(number) => "Clue {number} is blank. Draw on it, or remove it."
     :too_much_ink => "A clue has too much detail."
+    :overfull(field, excess) => "{field.subject()} {too_long_by(excess)}."
+    :line_break(field) => "{field.subject()} on more than one line. Take out the line break."
+  }
+}
+
+fn too_long_by(excess: Int) -> Text { "{excess.with_noun("character", "characters")} too long" }
+
+fn Field.subject(self) -> Text {
+  match self {
+    :to => "The name in “To” is"
+    :from => "The name in “From” is"
+    :words(number) => "Clue {number}’s words are"
   }
 }

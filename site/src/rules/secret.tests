@@ -31,3 +31,44 @@ test "a message is blank exactly when none of its characters shows" (picks: [u8]
   typed.insert(place % (typed.size + 1), each(".", "א", "⠁", "💍"))
   expect problem_with(typed.join("")) is none
 }
+
+fn worded(words: Str = "", to: Str = "", from: Str = "") -> Secret {
+  Secret {
+    seed: 0,
+    clues: [Clue { drawing: dot }, Clue { drawing: dot, words }],
+    message: "Hi",
+    to,
+    from,
+  }
+}
+
+fn advice_for(secret: Secret) -> Text? { secret.problem()?.advice() }
+
+test "words have up to forty characters, and names up to twenty-four" {
+  character = each("W", "é", "e\u{301}", "👩‍❤️‍👨")
+  (words, name) = (character.repeat(40), character.repeat(24))
+  expect worded(words: words, to: name, from: name).problem() is none
+  expect advice_for(worded(words: "{words}!")) == "Clue 2’s words are 1 character too long."
+  expect advice_for(worded(to: " {name}")) == "The name in “To” is 1 character too long."
+  expect advice_for(worded(from: "{name}Jo")) == "The name in “From” is 2 characters too long."
+}
+
+test "words and names have no line break of any kind" {
+  text = "A{each("\n", "\r", "\u{B}", "\u{C}", "\u{85}", "\u{2028}", "\u{2029}")}B"
+  expect worded(words: text).problem() == :line_break(:words(2))
+  expect worded(to: text).problem() == :line_break(:to)
+  expect worded(from: text).problem() == :line_break(:from)
+}
+
+test "only a clue with neither a drawing nor words is blank" {
+  (words, problem) =
+    each(("", some(Problem.blank_clue(1))), (unseen, some(Problem.blank_clue(1))), (".", none))
+  expect Secret { ..worded(), clues: [Clue { words }] }.problem() == problem
+}
+
+test "a box with nothing to see counts as empty, however full, and any other is kept as it is" {
+  blank = unseen.repeat(5)
+  expect worded(words: blank, to: blank, from: blank).tidied() == worded()
+  kept = worded(words: " a ", to: "\u{200F}Sam ", from: " Jo")
+  expect kept.tidied() == kept
+}
