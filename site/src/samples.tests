@@ -1,7 +1,7 @@
 // What the page tests share.
 import test_tabs { BrowserTab, css, open_blank_tab, wait }
 import ./rules/link
-import ./rules/secret { Secret }
+import ./rules/secret { Clue, Dot, Drawing, Secret, Stroke }
 import ./rules/stamps { Stamp }
 
 // These have been sent. Both have seed 77 and no clues, and they differ only in their messages:
@@ -15,6 +15,40 @@ pub const house_and_star_code =
 
 pub fn proposal() -> Secret {
   Secret { seed: 14, clues: [Stamp.house.clue(), Stamp.ring.clue()], message: "Zoë, marry me? 💍" }
+}
+
+// This is the maker's sample, with names and some words.
+pub fn story() -> Secret {
+  clues: List<Clue> = [
+    Clue { ..Stamp.cup.clue(), words: "Where we met" },
+    Stamp.boat.clue(),
+    Clue { ..Stamp.ring.clue(), words: "You can guess" },
+  ]
+  Secret { seed: 14, clues, message: "Will you marry me?", to: "Sam", from: "Jo" }
+}
+
+pub const flat_white = "The café where you spilled my flat white"
+
+// Its drawings reach each corner of the pad, and its words and names are the hardest to fit.
+pub fn wordiest() -> Secret {
+  corners: List<(u8, u8)> = [(0, 0), (239, 0), (239, 239), (0, 239), (0, 0)]
+  dots = corners.map(((x, y)) => Dot { x, y })
+  drawing = Drawing { strokes: [Stroke { paper: :fern, dots }] }
+  all: List<Text> = [
+    "W".repeat(40),
+    "💍".repeat(40),
+    "هل تتذكرين المقهى؟",
+    "Ỹến, jf gy",
+    flat_white,
+  ]
+  name = "W".repeat(24)
+  Secret {
+    seed: 7,
+    clues: all.map(words => Clue { drawing, words }),
+    message: "?",
+    to: name,
+    from: name,
+  }
 }
 
 // Painting is slow without a GPU, so the tests ask for few frames.

@@ -4,7 +4,7 @@ import ../pixels { Screen }
 import ../rules/garden
 import ../rules/lettering { set_lines }
 import ../rules/link
-import ../rules/secret { Secret }
+import ../rules/secret { Clue, Secret }
 import ../rules/stamps { Stamp }
 import ../rules/tearing { Piece }
 import ../samples { be_led_to, enter }
@@ -186,4 +186,33 @@ test "on an upright phone, each of five clues is painted with its own strokes" {
       expect marks[other].all(mark => screen.has_ink_at(mark.across, mark.up)) == (other == clue)
     }
   }
+}
+
+test "on the smallest phone, each letter of forty is painted apart, under a drawing or alone" {
+  set_time_limit(180s)
+  words = "I ".repeat(20)
+  secret = Secret {
+    seed: 7,
+    clues: [Clue { ..Stamp.cup.clue(), words }, Clue { words }],
+    message: "?",
+  }
+
+  tab = enter(secret)
+  tab.resize(320, 568)
+  for clue in 0..2 {
+    be_led_to(tab, "Clue {clue + 1} of 2")
+    (screen, sheet) = (Screen(tab), garden.grow(secret).pictures[clue].sheet)
+    expect sheet.lines.sum(line => screen.strokes_in(line)) == 20
+    expect sheet.traces.all(it => it.marks.all(mark => screen.has_ink_at(mark.across, mark.up)))
+  }
+}
+
+test "a clue's words run the way of their first letter, even after they wrap" {
+  set_time_limit(180s)
+  (first, later, side) = each(("A", "א", Side.right), ("א", "A", Side.left))
+  clue = Clue { ..Stamp.cup.clue(), words: "({first.repeat(13)} {later.repeat(2)} ███" }
+  secret = Secret { seed: 7, clues: [clue], message: "?" }
+  tab = enter(secret)
+  be_led_to(tab, "Clue 1 of 1")
+  expect sides_with_blocks(Screen(tab), garden.grow(secret).pictures[0].sheet.lines[1]) == [side]
 }

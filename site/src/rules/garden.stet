@@ -60,14 +60,16 @@ spec fn Scrap.is_made_of(self, piece: Piece) -> Bool {
   @corners.map(corner => corner.mark) == piece.corners and @paper == piece.paper
 }
 
-// The message mustn't be blank.
+// The message mustn't be blank, and no clue's words may be too long.
 pub fn grow(secret: Secret) -> Garden {
   claim result.pictures.size == secret.clues.size + 1
 
-  // Each clue's picture is of its own drawing, with an arrow from its viewpoint to the next.
+  // Each clue's picture is of its own drawing and words, with an arrow to the next viewpoint.
   claim every i, clue in secret.clues {
     result.pictures[i].sheet == for_clue(clue, result.viewpoint(i), result.viewpoint(i + 1).spot)
   }
+
+  claim every i, clue in secret.clues { result.words(i) == clue.words }
 
   // The last picture spells out exactly what was typed, with nothing drawn over it.
   claim result.message() == secret.message
@@ -89,7 +91,9 @@ pub fn grow(secret: Secret) -> Garden {
   Garden { seed: secret.seed, grounds, pictures }
 }
 
-pub fn Garden.message(self) -> Text { spelled(@pictures[@pictures.size - 1].sheet.lines) }
+pub fn Garden.words(self, picture: Int) -> Text { spelled(@pictures[picture].sheet.lines) }
+
+pub fn Garden.message(self) -> Text { @words(@pictures.size - 1) }
 
 pub fn Garden.viewpoint(self, index: Int) -> Viewpoint { @grounds.viewpoints[index] }
 

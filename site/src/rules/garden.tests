@@ -1,3 +1,4 @@
+import ../samples
 import ./secret { Clue, Dot, Drawing, Stroke }
 import ./stamps { Stamp }
 
@@ -105,4 +106,35 @@ test "any stroke is on hanging scraps, even a lone dot" (seed: u16, from: Dot, t
   expect_ink_on_scraps(
     grow(Secret { seed, clues: [Clue { drawing: Drawing { strokes } }], message: "?" }).pictures[0]
   )
+}
+
+test "words are on the paper of the first stroke, or on rose, and all their room has scraps" {
+  var secret = samples.story()
+  secret.clues[1] = Clue { words: "Look behind you" }
+  for index, paper in [Paper.lagoon, Paper.rose, Paper.marigold] {
+    picture = grow(secret).pictures[index]
+    pieces = picture.scraps.map(it => Piece {
+      corners: it.corners.map(corner => corner.mark),
+      paper: it.paper,
+    })
+
+    expect not picture.sheet.lines.is_empty()
+    for line in picture.sheet.lines {
+      for (column, row) in [(-1, -1), (-1, 1), (0, 0), (1, -1), (1, 1)] {
+        (across, up) = (column * line.width / 2, line.up + row * line.height() / 2)
+        expect pieces.filter(it => tearing.covers(it, across, up)).map(it => it.paper) == [paper]
+      }
+    }
+
+    expect_ink_on_scraps(picture)
+  }
+}
+
+test "words move only their own clue's scraps, and names move nothing" {
+  story = samples.story()
+  clues = story.clues.map(clue => Clue { drawing: clue.drawing })
+  (before, after) = (grow(Secret { seed: story.seed, clues, message: story.message }), grow(story))
+  expect before.grounds == after.grounds
+  expect List.filled_by(4, i => before.pictures[i] == after.pictures[i])
+    == [false, true, false, true]
 }

@@ -1,13 +1,22 @@
-// Sets a message in lines on a sheet. Widths are estimated and never measured, so that a link
-// gives the same scraps whatever fonts a device has. The painter squeezes a line that runs over.
+// Sets a message, or a clue's words, in lines on a sheet. Widths are estimated and never measured,
+// so that a link gives the same scraps whatever fonts a device has. The painter squeezes a line
+// that runs over.
 import unicode
 
 const widest = 840
-const tallest = 620
-const middle_height = 290
 
-const largest_size = 150
-const smallest_size = 40
+// Type shrinks until it's no taller than `tallest`, or is as small as it may be. A caption is the
+// words under a drawing.
+pub table Setting | tallest: Int | largest_size: Int | smallest_size: Int {
+  message         | 620          | 150               | 40
+  words_alone     | 520          | 150               | 50
+  caption         | 200          | 80                | 50
+}
+
+const message_middle = 290
+
+// A clue's words keep above this, to leave room for its arrow.
+pub const words_bottom = 130
 
 // Below this size, it's better to break a long word than to go on shrinking it.
 const word_breaking_size = 70
@@ -21,19 +30,29 @@ fn leading(size: Int) -> Int { size * 13 / 10 }
 
 pub fn spelled(lines: [Line]) -> Text { lines.map(line => line.text).join("") }
 
-pub fn set_lines(message: Str) -> List<Line> {
+pub fn set_lines(message: Str, setting: Setting = :message) -> List<Line> {
   // Every character that was typed is there, once and in order.
   claim spelled(result) == message
 
-  size = best_size(message)
+  size = best_size(message, setting)
   rows = cut(message, row_sizes(message, size))
-  top = middle_height + (rows.size - 1) * leading(size) / 2
+  top = top_line_up(setting, rows.size, size)
   var lines = List<Line>()
   for index, text in rows {
     lines.push(Line { text, up: top - index * leading(size), width: width_of(text, size), size })
   }
 
   lines
+}
+
+fn top_line_up(setting: Setting, row_count: Int, size: Int) -> Int {
+  middle = match setting {
+    :message => message_middle
+    :words_alone => words_bottom + setting.tallest / 2
+    :caption => words_bottom + row_count * leading(size) / 2
+  }
+
+  middle + (row_count - 1) * leading(size) / 2
 }
 
 // Whatever sizes are proposed, no text is lost, since the last row takes all that's left.
@@ -53,13 +72,13 @@ fn cut(message: Str, sizes: [Int]) -> List<Text> {
   rows
 }
 
-fn best_size(message: Str) -> Int {
-  var size = largest_size
-  while size > smallest_size and not fits(message, size) { size -= 5 }
+fn best_size(message: Str, setting: Setting) -> Int {
+  var size = setting.largest_size
+  while size > setting.smallest_size and not fits(message, size, setting.tallest) { size -= 5 }
   size
 }
 
-fn fits(message: Str, size: Int) -> Bool {
+fn fits(message: Str, size: Int, tallest: Int) -> Bool {
   keeps_words = message.words().all(word => width_of(word, size) <= widest)
   row_count = row_sizes(message, size).size + 1
   row_count * leading(size) <= tallest and (keeps_words or size <= word_breaking_size)

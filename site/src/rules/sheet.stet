@@ -1,42 +1,73 @@
 // A picture while it's still flat and whole.
-import ./lettering { Line }
+import ./lettering { Line, set_lines, spelled }
 import ./secret { Clue, Drawing, Paper }
 import ./sight { Mark, Spot, Viewpoint }
 
 pub const ink_width = 15
 
 const drawing_size = 500
-const drawing_middle = 400
+const drawing_top = 650
 const largest_enlargement = 5
+
+// This much is left between a drawing and the words under it.
+const caption_gap = 55
 
 const arrow_middle = 10
 const arrow_reach = 70.0
 
 pub data Trace { paper: Paper, marks: List<Mark> }
 
-pub data Sheet { traces: List<Trace> = [], lines: List<Line> = [] }
+pub data Sheet { traces: List<Trace> = [], lines: List<Line> = [], type_paper: Paper = :rose }
 
 // A clue has an arrow under it, which reads like a road sign: up is ahead, and down is behind.
 pub fn for_clue(clue: Clue, viewpoint: Viewpoint, next: Spot) -> Sheet {
   // No stroke or dot is lost, and only the arrow's two strokes are added.
-  claim result.traces.size == clue.drawing.strokes.size + 2, result.lines.is_empty()
+  claim result.traces.size == clue.drawing.strokes.size + 2
   claim every i, stroke in clue.drawing.strokes {
     result.traces[i].paper == stroke.paper and result.traces[i].marks.size == stroke.dots.size
   }
 
-  Sheet { traces: enlarged(clue.drawing) + arrow(viewpoint, next) }
+  // The words keep every character, and are on the first stroke's paper.
+  claim spelled(result.lines) == clue.words, result.lines.is_empty() == clue.words.is_empty()
+  claim result.type_paper == (clue.drawing.strokes.first()?.paper else :rose)
+
+  lines = lines_of(clue)
+  Sheet {
+    traces: enlarged(clue.drawing, headroom(clue, lines)) + arrow(viewpoint, next),
+    lines,
+    type_paper: clue.drawing.strokes.first()?.paper else :rose,
+  }
 }
 
-fn enlarged(drawing: Drawing) -> List<Trace> {
+fn lines_of(clue: Clue) -> List<Line> {
+  if clue.words.is_empty() { return [] }
+  set_lines(
+    clue.words,
+    setting: if clue.drawing.dot_count() == 0 { :words_alone } else { :caption },
+  )
+}
+
+// How tall a clue's drawing may be.
+fn headroom(clue: Clue, lines: [Line]) -> Int {
+  if lines.is_empty() or clue.drawing.dot_count() == 0 { return drawing_size }
+  drawing_top - caption_gap - (lines[0].up + lines[0].height() / 2)
+}
+
+// A drawing shrinks only if it's too tall for its room, and then by as much each way.
+fn enlarged(drawing: Drawing, room: Int) -> List<Trace> {
+  require room > 0
+
   dots = drawing.strokes.flat_map(stroke => stroke.dots)
   (left, right) = span(dots.map(dot => Int(dot.x)))
   (top, bottom) = span(dots.map(dot => Int(dot.y)))
-  size = max(max(right - left, bottom - top), drawing_size / largest_enlargement)
+  height = ((bottom - top) * drawing_size).ceil_div(room)
+  size = max(max(right - left, height), drawing_size / largest_enlargement)
+  middle = drawing_top - room / 2
   drawing.strokes.map(stroke => Trace {
     paper: stroke.paper,
     marks: stroke.dots.map(dot => Mark {
       across: (2 * Int(dot.x) - left - right) * drawing_size / (2 * size),
-      up: drawing_middle - (2 * Int(dot.y) - top - bottom) * drawing_size / (2 * size),
+      up: middle - (2 * Int(dot.y) - top - bottom) * drawing_size / (2 * size),
     }),
   })
 }
@@ -66,7 +97,7 @@ fn arrow_mark(way: (F64, F64), along: F64, beside: F64) -> Mark {
   }
 }
 
-// Whether a mark is in the room that's kept for a line of the message.
+// Whether a mark is in the room that's kept for a line of type.
 pub spec fn Sheet.has_type_at(self, mark: Mark) -> Bool {
   any line in @lines {
     line.width > 0
@@ -77,7 +108,7 @@ pub spec fn Sheet.has_type_at(self, mark: Mark) -> Bool {
 
 // The paper for a piece that extends up to `radius` from `center`, or none if no ink is that near.
 pub fn Sheet.paper_near(self, center: Mark, radius: Int) -> Paper? {
-  if @lines.any(line => is_near_line(line, center, radius)) { return :rose }
+  if @lines.any(line => is_near_line(line, center, radius)) { return @type_paper }
   @traces.last_where(trace => trace.is_near(center, radius + ink_width / 2 + 1))?.paper
 }
 
