@@ -20,6 +20,10 @@ const seam_overlap = 1.2
 
 const thread_length = 150.0
 
+// This is half the width of the largest scrap, so one that reaches into a line's room has a corner
+// at least this near to it.
+const word_margin = 23
+
 // Each paper in each lightness, from 0 to 100, so that no color has to be written out per frame.
 const shades: List<List<Text>> = Paper.all.map(paper => {
   List.filled_by(101, lightness => "hsl({paper.hue} 72% {lightness}%)")
@@ -27,7 +31,8 @@ const shades: List<List<Text>> = Paper.all.map(paper => {
 
 // How a picture's scraps look just now. `stir` is the breeze that moves them, which has to be 0
 // for them to join up exactly, and `glow` turns their mixed colors into the picture's true ones.
-pub data Look { stir: F64, glow: F64, opacity: F64 }
+// The scraps that have a clue's words on them are moved by `word_stir` instead.
+pub data Look { stir: F64, word_stir: F64, glow: F64, opacity: F64 }
 
 // A scrap, with all that doesn't change from frame to frame worked out.
 pub data Hanging {
@@ -38,6 +43,7 @@ pub data Hanging {
   print_corners: List<(F64, F64)>,
   disguise: Paper,
   true_color: Text,
+  has_words: Bool,
   whim: F64,
 }
 
@@ -46,6 +52,7 @@ pub fn Hanging.new(garden: Garden, picture: Int, scrap: Scrap) -> Hanging {
   var center = corners[0]
   for index, corner in corners { center = center.toward(corner, 1.0 / F64(index + 1)) }
   print_corners = scrap.corners.map(corner => ink.pixel_of(corner.mark))
+  (sheet, is_clue) = (garden.pictures[picture].sheet, picture < garden.pictures.size - 1)
   Hanging {
     picture,
     center,
@@ -58,6 +65,7 @@ pub fn Hanging.new(garden: Garden, picture: Int, scrap: Scrap) -> Hanging {
       Paper.all[scrap.whim % Paper.all.size]
     },
     true_color: true_color(scrap),
+    has_words: is_clue and scrap.corners.any(it => sheet.has_type_near(it.mark, word_margin)),
     whim: F64(scrap.whim) / 1000.0,
   }
 }
@@ -67,6 +75,8 @@ fn true_color(scrap: Scrap) -> Text {
   hue = scrap.paper.hue + scrap.corners[0].mark.across / 32
   "hsl({hue} 70% {scrap.paper.lightness + scrap.whim % 11 - 5}%)"
 }
+
+fn Hanging.stir(self, look: Look) -> F64 { if @has_words { look.word_stir } else { look.stir } }
 
 fn Hanging.swung_center(self, stir: F64, seconds: F64) -> Place {
   phase = seconds * (0.6 + 0.4 * @whim) + @whim * 700.0
@@ -79,7 +89,7 @@ fn Hanging.swung_center(self, stir: F64, seconds: F64) -> Place {
 
 // Adds the thread to the pen's path, so that many can be stroked at once.
 pub fn Hanging.add_thread(self, pen: Pen, camera: Camera, look: Look, seconds: F64) {
-  seen = camera.see(@swung_center(look.stir, seconds), 0.0) else return
+  seen = camera.see(@swung_center(@stir(look), seconds), 0.0) else return
   pen.move_to(seen.x, seen.y)
   pen.line_to(seen.x, seen.y - thread_length * (0.5 + @whim) * seen.scale)
 }
@@ -92,11 +102,11 @@ pub fn Hanging.paint(
   look: Look,
   seconds: F64,
 ) {
-  center = @swung_center(look.stir, seconds)
+  center = @swung_center(@stir(look), seconds)
   depth = camera.depth_of(center)
   if depth <= faded_at { return }
 
-  twirl = look.stir * 1.4 * (seconds * (0.7 + @whim) + @whim * 300.0).sin()
+  twirl = @stir(look) * 1.4 * (seconds * (0.7 + @whim) + @whim * 300.0).sin()
   corners = @seen_corners(camera, center, twirl)
   lightness = F64(@disguise.lightness) + 16.0 + 10.0 * @whim + 8.0 * twirl
   opacity = look.opacity * ramp(depth, faded_at, solid_at)

@@ -1,6 +1,7 @@
 import test_tabs { BrowserTab, css, wait }
 import ../pixels { Screen }
-import ../rules/secret { Secret }
+import ../rules/lettering { Line }
+import ../rules/secret { Clue, Secret }
 import ../rules/sheet { Sheet }
 import ../rules/sight { Mark }
 import ../rules/stamps { Stamp }
@@ -62,6 +63,37 @@ test "from its own spot, the message is blown apart before its turn, and whole a
   wait(1500ms)
   march(tab, clue.moved(clue.facing, 10.0), message)
   expect solid_percent(tab) > 90
+}
+
+// How many of a hundred places on a line of blocks have ink.
+fn solid_percent_of(screen: Screen, line: Line) -> Int {
+  List
+    .filled_by(
+      100,
+      i => screen.has_ink_at(line.size * (i % 10 - 5) / 5, line.up + line.size * (i / 10 - 5) / 20),
+    )
+    .count(it => it)
+}
+
+test "from its own spot, a clue's words are blown apart until it's found, but its arrow isn't" {
+  set_time_limit(180s)
+  (drawing, is_still) = each((Stamp.house.drawing(), false), (Clue {}.drawing, true))
+  secret = Secret { seed: 23, clues: [Clue { drawing, words: "█████" }], message: "?" }
+  grown = garden.grow(secret)
+  sheet = grown.pictures[0].sheet
+  tab = enter(secret)
+  tab.set_reduced_motion(is_still)
+  march(tab, Pose.on(grown.grounds.gate()), Pose.at(grown.viewpoint(0)))
+  screen = Screen(tab, zoom: 0.0)
+  for _ in 0..4 {
+    wait(1s)
+    expect solid_percent_of(screen, sheet.lines[0]) < 75
+    expect sheet.traces.last()?.marks.any(mark => screen.has_ink_at(mark.across, mark.up)) == true
+  }
+
+  tab.cancel_touch()
+  wait(3s)
+  expect heading(tab) == "Clue 1 of 1" and solid_percent_of(Screen(tab), sheet.lines[0]) > 90
 }
 
 // Counts the bright green and blue paper that shows around a picture. No scenery is that bright.

@@ -8,7 +8,8 @@ import ./confetti { Look }
 // The breeze dies away over this distance from a viewpoint.
 const calm_distance = 260.0
 
-// A picture whose turn hasn't come blows about this much, so it can't be read by luck.
+// A picture whose turn hasn't come blows about this much, so it can't be read by luck. So do a
+// clue's words, until it's found.
 const gust = 2.6
 
 const seconds_to_light = 0.9
@@ -18,7 +19,8 @@ const seconds_to_fill_sky = 15.0
 pub data Spotlight { picture: Int = 0, progress: F64 = 0.0 }
 
 // All that changes from one frame to the next. `seconds` is the clock for whatever sways or
-// twinkles, and `celebration` is the seconds since the message was found.
+// twinkles, and `celebration` is the seconds since the message was found. `settling` falls from
+// 1 to 0 after each find, as that clue's words come to rest.
 pub data Shot {
   pose: Pose,
   found: Int = 0,
@@ -26,11 +28,14 @@ pub data Shot {
   night: F64 = 0.0,
   seconds: F64 = 0.0,
   celebration: F64 = 0.0,
+  settling: F64 = 0.0,
 }
 
 // `is_still` is for someone who has asked their device for less motion.
 pub fn Shot.follow(edit self, garden: Garden, hunt: Hunt, elapsed: F64, is_still: Bool) {
   @pose = hunt.pose
+  if hunt.found > @found { @settling = 1.0 }
+  @settling = max(0.0, @settling - elapsed / seconds_to_light)
   @found = hunt.found
   @spotlight.follow(garden, hunt, elapsed)
 
@@ -64,9 +69,15 @@ pub fn Shot.way(self, grounds: Grounds) -> (Pose, Pose)? {
 pub fn Shot.look(self, picture: Int, viewpoint: Pose) -> Look {
   nearness = ramp(@pose.distance_to(viewpoint), calm_distance, 0.0)
   stir = blend(1.0, if picture > @found { gust } else { 0.0 }, nearness)
+  word_stir = blend(1.0, gust * @word_unrest(picture), nearness)
   if picture == @spotlight.picture {
-    Look { stir, glow: @spotlight.strength(), opacity: 1.0 }
+    Look { stir, word_stir, glow: @spotlight.strength(), opacity: 1.0 }
   } else {
-    Look { stir, glow: 0.0, opacity: 1.0 - 0.8 * @spotlight.strength() }
+    Look { stir, word_stir, glow: 0.0, opacity: 1.0 - 0.8 * @spotlight.strength() }
   }
+}
+
+fn Shot.word_unrest(self, picture: Int) -> F64 {
+  if picture >= @found { return 1.0 }
+  if picture == @found - 1 { ramp(@settling, 0.0, 1.0) } else { 0.0 }
 }

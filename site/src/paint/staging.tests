@@ -56,3 +56,24 @@ test "before its turn, a picture is never calm or lit, however near someone come
   look = shot.look(picture, Pose.at(grown.viewpoint(picture)))
   expect look.stir >= 1.0 and look.glow == 0.0
 }
+
+test "until a clue is found, its words are never calm, however near someone comes" (distance: u8) {
+  grown = garden_of(1, 2)
+  (found, picture) = each((0, 0), (0, 1), (1, 1))
+  var shot = Shot { pose: Hunt(grown).pose }
+  shot.follow(grown, near(grown, picture, F64(distance), found: found), 1.0, false)
+  expect shot.look(picture, Pose.at(grown.viewpoint(picture))).word_stir >= 1.0
+}
+
+test "a clue's words settle as it lights up, and after that they move with its drawing" {
+  grown = garden_of(1, 2)
+  (first, visitor) = (Pose.at(grown.viewpoint(0)), near(grown, 0, 0.0, found: 1))
+  var shot = Shot { pose: first }
+  for stir in [1.3, 0.0, 0.0] {
+    shot.follow(grown, visitor, 0.45, false)
+    expect shot.look(0, first).word_stir.round_to(2) == stir
+  }
+
+  shot.follow(grown, near(grown, 0, 90.0, found: 2), 0.1, false)
+  expect shot.look(0, first).word_stir == shot.look(0, first).stir
+}

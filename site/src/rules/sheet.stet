@@ -106,9 +106,13 @@ pub spec fn Sheet.has_type_at(self, mark: Mark) -> Bool {
   }
 }
 
+pub fn Sheet.has_type_near(self, mark: Mark, distance: Int) -> Bool {
+  @lines.any(line => is_near_line(line, mark, distance))
+}
+
 // The paper for a piece that extends up to `radius` from `center`, or none if no ink is that near.
 pub fn Sheet.paper_near(self, center: Mark, radius: Int) -> Paper? {
-  if @lines.any(line => is_near_line(line, center, radius)) { return @type_paper }
+  if @has_type_near(center, radius) { return @type_paper }
   @traces.last_where(trace => trace.is_near(center, radius + ink_width / 2 + 1))?.paper
 }
 
