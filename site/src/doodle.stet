@@ -1,5 +1,32 @@
 // A clue as it was drawn, before any tearing.
-import ./rules/secret { Drawing, Stroke, pad_size }
+import unicode
+import ./rules/lettering { width_of }
+import ./rules/secret { Clue, Drawing, Paper, Stroke, pad_size, visible_part }
+
+// A face has room for this many narrow letters.
+const face_columns = 5
+
+// A clue with only words is known by how they begin.
+pub view Face(clue: Clue) {
+  if clue.drawing.dot_count() > 0 or clue.is_blank() {
+    <Doodle drawing={clue.drawing}/>
+  } else {
+    <Note text={unicode.truncate(visible_part(clue.words), face_columns)}/>
+  }
+}
+
+view Note(text: Str) {
+  // At this size it's about 200 steps wide, or less if it's very short.
+  size = 200 * 100 / max(width_of(text, 100), 150)
+
+  <svg viewBox="0 0 {pad_size} {pad_size}" width="100%" height="100%" aria-hidden="true">
+    <polygon
+      points="4,42 88,30 160,40 238,28 232,120 238,202 150,212 76,200 2,210 8,128"
+      fill="hsl({Paper.rose.hue} 70% {Paper.rose.lightness}%)"
+    />
+    <text x="120" y="120" font-size={size}>{text}</text>
+  </svg>
+}
 
 pub view Doodle(drawing: Drawing) {
   <svg viewBox="0 0 {pad_size} {pad_size}" width="100%" height="100%" aria-hidden="true">

@@ -76,7 +76,9 @@ fn true_color(scrap: Scrap) -> Text {
   "hsl({hue} 70% {scrap.paper.lightness + scrap.whim % 11 - 5}%)"
 }
 
-fn Hanging.stir(self, look: Look) -> F64 { if @has_words { look.word_stir } else { look.stir } }
+fn Hanging.stir(self, look: Look) -> F64 {
+  if @has_words { look.word_stir } else { look.stir }
+}
 
 fn Hanging.swung_center(self, stir: F64, seconds: F64) -> Place {
   phase = seconds * (0.6 + 0.4 * @whim) + @whim * 700.0

@@ -22,7 +22,8 @@ const directions: List<Text> = [
   "ahead and to your left",
 ]
 
-pub data Guidance { title: Text, detail: Text }
+// `words` are those of the clue whose spot this is.
+pub data Guidance { title: Text, words: Text = "", detail: Text }
 
 pub fn guidance(garden: Garden, hunt: Hunt) -> Guidance {
   clue_count = garden.pictures.size - 1
@@ -33,6 +34,7 @@ pub fn guidance(garden: Garden, hunt: Hunt) -> Guidance {
     }
     (some(picture), _) => Guidance {
       title: "Clue {picture + 1} of {clue_count}",
+      words: garden.words(picture),
       detail: "Follow its arrow: {way_to(hunt.pose, Pose.at(garden.viewpoint(picture + 1)))}.",
     }
     (none, some(goal)) => warmth(hunt.pose, goal)
@@ -43,9 +45,11 @@ pub fn guidance(garden: Garden, hunt: Hunt) -> Guidance {
   }
 }
 
-// Until the message is found, the guide's words would be the same whatever the message was.
+// The guide would say the same whatever was on the pictures that haven't been found, and so
+// whatever their clues' words and the message were.
 pub proof fn gives_nothing_away(garden: Garden, other: Garden, hunt: Hunt) {
   require identical(garden.grounds, other.grounds), hunt.found < garden.pictures.size
+  require every picture in 0..hunt.found { garden.words(picture) == other.words(picture) }
   claim if guidance(garden, hunt) returns told {
     if guidance(other, hunt) returns told_otherwise { told == told_otherwise }
   }

@@ -1,3 +1,4 @@
+import ../samples
 import ./hunt { garden_of, near }
 
 test "directions are given from the way that someone is facing" {
@@ -19,4 +20,15 @@ test "the message is only told once it has been found" {
   expect guidance(grown, near(grown, 2, 0.0, found: 2)).title == "Stand still…"
   expect guidance(grown, near(grown, 2, 0.0, found: 3)).title == "?"
   expect guidance(grown, near(grown, 1, 0.0, found: 3)).title == "Clue 2 of 2"
+}
+
+test "a clue's words are told only on its own spot, once it has been found" {
+  grown = garden.grow(samples.story())
+  for found in 0..=4 {
+    for picture, words in ["Where we met", "", "You can guess", ""] {
+      expect guidance(grown, near(grown, picture, 0.0, found: found)).words
+        == if picture < found { words } else { "" }
+      expect guidance(grown, near(grown, picture, 50.0, found: found)).words == ""
+    }
+  }
 }

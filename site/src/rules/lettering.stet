@@ -108,7 +108,7 @@ fn row_sizes(message: Str, size: Int) -> List<Int> {
 }
 
 // Spaces at the end of a row take no room.
-fn width_of(row: Str, size: Int) -> Int {
+pub fn width_of(row: Str, size: Int) -> Int {
   unicode.graphemes(row.trim_end()).list().sum(percent_of_size) * size / 100
 }
 

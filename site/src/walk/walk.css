@@ -46,6 +46,15 @@ nav button[aria-pressed] { background: none; color: var(--soft); }
 .guide div { flex: 1; align-self: stretch; min-width: 0; overflow-y: auto; }
 .guide h1 { margin: 0; font-size: 1.35rem; overflow-wrap: anywhere; }
 .guide h1 span { display: block; }
+.guide blockquote {
+  max-width: fit-content;
+  margin: 0;
+  padding: 0;
+  border: 0;
+  color: var(--gold);
+  font: italic 1.05rem / 1.3 var(--font-heading);
+  overflow-wrap: anywhere;
+}
 .guide p { margin: 0; color: var(--soft); }
 
 /* This leaves the garden, so it goes at the other end from the button that was just being tapped. */
@@ -87,6 +96,7 @@ nav button[aria-pressed] { background: none; color: var(--soft); }
 
 @media (width < 34rem) and (aspect-ratio < 3 / 4) {
   .guide { flex-direction: column; align-items: stretch; text-align: center; }
+  .guide blockquote { margin-inline: auto; }
   .invitation { align-self: center; max-width: none; margin-top: -0.25rem; }
 }
 

@@ -3,7 +3,7 @@ import browser
 import icons { Icon }
 import extra/gestures { Pointers }
 import widgets/dialog
-import ../doodle { Doodle }
+import ../doodle { Face }
 import ../frames
 import ../paint/camera { Camera }
 import ../paint/scene { Scene }
@@ -158,10 +158,10 @@ view Finds(clues: [Clue], found: Int, on.choose: Size) {
     } else if clues.get(picture) is some(clue) {
       <button
         class="find ghost"
-        aria-label="Go back to clue {picture + 1}"
+        aria-label="Go back to clue {picture + 1}{if clue.words.is_empty() { "" } else { ": {clue.words}" }}"
         on.click={on.choose(picture)}
       >
-        <Doodle drawing={clue.drawing}/>
+        <Face clue={clue}/>
       </button>
     } else {
       <button class="find ghost" aria-label="Go back to the message" on.click={on.choose(picture)}>
@@ -179,6 +179,7 @@ view Guide(garden: Garden, hunt: Hunt, on.lead) {
       <h1>
         for row, line in @guidance.title.lines() key row { <span dir="auto">{line}<br/></span> }
       </h1>
+      if not @guidance.words.is_empty() { <blockquote dir="auto">{@guidance.words}</blockquote> }
       <p>{@guidance.detail}</p>
     </div>
     if hunt.found < garden.pictures.size {
