@@ -1,5 +1,6 @@
 import test_tabs { BoundingBox, BrowserTab, css }
 import ./pixels { Screen }
+import ./rules/bookmark
 import ./rules/garden { grow }
 import ./rules/secret { Clue, Dot, Drawing, Secret, Stroke }
 import ./rules/sheet { Sheet }
@@ -146,6 +147,29 @@ test "in a window of any shape, nothing covers a picture on a walk" {
   tab.click("Lead me there")
   expect test_tabs.becomes_true(25s, () => tab.is_visible("You’re standing exactly here."))
   expect_clear_in_any_window(tab, pictures[5].sheet)
+}
+
+test "in a window of any shape, the welcome shows the longest names whole, and its buttons" {
+  set_time_limit(360s)
+  name = each("W".repeat(24), "💍".repeat(24), "W".repeat(7))
+  secret = Secret { ..proposal(), to: name, from: name }
+  tab = open_slowly("/")
+  tab.store(:session, "walk", bookmark.after(secret, 1))
+  tab.resize(320, 320)
+  tab.visit("/#{link.encode(secret)}")
+  for width in widths {
+    for height in heights {
+      tab.resize(width, height)
+      (window, dialog) = (tab.bounding_box(css("canvas")), tab.bounding_box(css("dialog")))
+      parts = tab.bounding_boxes(css("dialog :is(bdi, button)"))
+      choices = tab.bounding_box(css(".choices"))
+      is_whole =
+        parts.size == 4 and holds(window, dialog) and parts.all(part => holds(dialog, part))
+      expect (width, height, is_whole) == (width, height, true)
+      expect (width, height, tab.bounding_box(css("h1")).overlaps(choices))
+        == (width, height, false)
+    }
+  }
 }
 
 // A finger can land a little outside a button.

@@ -84,6 +84,19 @@ nav button[aria-pressed] { background: none; color: var(--soft); }
 .choices { display: flex; gap: 0.6rem; }
 .choices button { flex: 1; min-height: 2.75rem; }
 
+.welcome .greeting { overflow-wrap: anywhere; }
+.welcome .greeting.long { font-size: 1.35rem; }
+.greeting span { display: inline-block; }
+.greeting bdi { white-space: pre-wrap; }
+
+/* If the welcome has to scroll, its focused button mustn't take the names out of sight. */
+.welcome:has(.greeting) .choices {
+  position: sticky;
+  bottom: 0;
+  background: var(--popover);
+  box-shadow: 0 0.75rem 0 1.25rem var(--popover);
+}
+
 /* From here on, there's more room beside a picture than above it. */
 @media (aspect-ratio > 12 / 13) {
   nav { flex-wrap: wrap; max-width: calc(var(--beside) - var(--edge)); }
@@ -103,4 +116,11 @@ nav button[aria-pressed] { background: none; color: var(--soft); }
 @media (height < 30rem) {
   .guide { --lift: 0.35rem; padding-block: 0.35rem; }
   .guide h1 { font-size: 1.05rem; }
+  .welcome:has(.greeting) { padding: 1rem; }
+  .welcome:has(.greeting) :is(p, h1, ul) { margin-block: 0 0.5rem; }
+  .welcome:has(.greeting) ul { flex-wrap: wrap; gap: 0 1rem; margin-bottom: 0.75rem; }
+  .welcome:has(.greeting) li { width: auto; }
+  .welcome:has(.greeting) li :global(svg) { float: left; height: 1.1rem; margin: 0 0.2rem 0 0; }
+  .welcome .greeting { font-size: 1.6rem; }
+  .welcome .greeting.long { font-size: 1.1rem; }
 }

@@ -1,6 +1,7 @@
 // The screen for someone who has opened a link.
 import browser
 import icons { Icon }
+import unicode
 import extra/gestures { Pointers }
 import widgets/dialog
 import ../doodle { Face }
@@ -12,7 +13,7 @@ import ../plan { Plan }
 import ../rules/garden { Garden, grow }
 import ../rules/guide
 import ../rules/hunt { Hunt }
-import ../rules/secret { Clue, Secret }
+import ../rules/secret { Clue, Secret, character_count }
 import ./chime
 import ./keys
 import ./progress
@@ -21,6 +22,9 @@ import ./progress
 const full_drag = 900.0
 
 const centimeters_per_wheel_pixel = 0.4
+
+// Names that have more characters than this between them are set in smaller type.
+const short_names = 14
 
 // `is_own` is true for a sender who is trying out their draft.
 pub view Walk(secret: Secret, is_own: Bool) {
@@ -142,6 +146,8 @@ pub view Walk(secret: Secret, is_own: Bool) {
       <Guide garden={@garden} hunt={@hunt} on.lead={@hunt.visit(@garden, @hunt.found)}/>
     } else {
       <Welcome
+        to={secret.to}
+        from={secret.from}
         picture_count={@garden.pictures.size}
         is_returning={@earlier_finds > 0}
         on.enter={enter()}
@@ -190,10 +196,16 @@ view Guide(garden: Garden, hunt: Hunt, on.lead) {
   </footer>
 }
 
-view Welcome(picture_count: Int, is_returning: Bool, on.enter, on.start_again) {
+view Welcome(to: Str, from: Str, picture_count: Int, is_returning: Bool, on.enter, on.start_again) {
+  is_named = not to.is_empty() or not from.is_empty()
+
   <dialog.Dialog class="welcome" aria-label="Welcome" on.close={on.enter()}>
     <p class="eyebrow">"Stand Exactly Here"</p>
-    <h1>"Someone has hidden a message for you"</h1>
+    if is_named {
+      <Greeting to={to} from={from}/>
+    } else {
+      <h1>"Someone has hidden a message for you"</h1>
+    }
     <p>
       "It looks like confetti. But from {picture_count.with_noun("spot", "spots")} in this garden, "
       "the scraps line up."
@@ -210,4 +222,16 @@ view Welcome(picture_count: Int, is_returning: Bool, on.enter, on.start_again) {
       if is_returning { <button on.click={on.start_again()}>"Start again"</button> }
     </div>
   </dialog.Dialog>
+}
+
+// A phone's keyboard may leave a space after a name, which shouldn't come before the comma.
+view Greeting(to: Str, from: Str) {
+  <h1 class="greeting" class.long={character_count(to) + character_count(from) > short_names}>
+    "A message for "
+    if to.is_empty() { "you" } else { <bdi>{unicode.trim(to)}</bdi> }
+    if not from.is_empty() {
+      ", "
+      <span>"from " <bdi>{unicode.trim(from)}</bdi></span>
+    }
+  </h1>
 }
