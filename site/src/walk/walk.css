@@ -43,11 +43,10 @@ nav button[aria-pressed] { background: none; color: var(--soft); }
   margin-inline: auto;
   padding: 0.75rem 1rem 0.75rem 1.25rem;
 }
-.guide div { flex: 1; align-self: stretch; min-width: 0; overflow-y: auto; }
 .guide h1 { margin: 0; font-size: 1.35rem; overflow-wrap: anywhere; }
 .guide h1 span { display: block; }
 .guide blockquote {
-  max-width: fit-content;
+  width: fit-content;
   margin: 0;
   padding: 0;
   border: 0;
@@ -116,6 +115,11 @@ nav button[aria-pressed] { background: none; color: var(--soft); }
 @media (height < 30rem) {
   .guide { --lift: 0.35rem; padding-block: 0.35rem; }
   .guide h1 { font-size: 1.05rem; }
+
+  /* A clue's words go beside its number, if they fit there. */
+  .guide h1:has(+ blockquote) { display: inline-block; margin-right: 0.6rem; }
+  .guide blockquote { display: inline-block; font-size: 0.95rem; }
+
   .welcome:has(.greeting) { padding: 1rem; }
   .welcome:has(.greeting) :is(p, h1, ul) { margin-block: 0 0.5rem; }
   .welcome:has(.greeting) ul { flex-wrap: wrap; gap: 0 1rem; margin-bottom: 0.75rem; }

@@ -17,6 +17,7 @@ import ../rules/secret { Clue, Secret, character_count }
 import ./chime
 import ./keys
 import ./progress
+import ./scroller { Scroller }
 
 // A drag from the top of the screen to the bottom walks this many centimeters.
 const full_drag = 900.0
@@ -181,13 +182,13 @@ view Guide(garden: Garden, hunt: Hunt, on.lead) {
   live guidance = guide.guidance(garden, hunt)
 
   <footer class="guide glass">
-    <div role="status">
+    <Scroller>
       <h1>
         for row, line in @guidance.title.lines() key row { <span dir="auto">{line}<br/></span> }
       </h1>
       if not @guidance.words.is_empty() { <blockquote dir="auto">{@guidance.words}</blockquote> }
       <p>{@guidance.detail}</p>
-    </div>
+    </Scroller>
     if hunt.found < garden.pictures.size {
       <button on.click={on.lead()}><Icon name={icons.footprints}/>"Lead me there"</button>
     } else {
