@@ -11,7 +11,7 @@ import ../walk/progress
 
 const storage_key = "draft"
 
-data Draft { seed: u16, board: Board, message: Text }
+data Draft { seed: u16, board: Board, message: Text, to: Text, from: Text }
 
 live saved = storage.slot(storage_key, "", on.outside_change: load())
 
@@ -20,18 +20,23 @@ pub var history = History<Board>.new()
 pub var times_replaced = 0
 pub var times_forgotten = 0
 
+// These are as they were typed. In the secret, a box with nothing to see is empty.
 pub live board = @draft.board
+pub live to = @draft.to
+pub live from = @draft.from
 
 pub live secret = Secret {
   seed: @draft.seed,
   clues: @draft.board.cards.map(card => card.clue),
   message: @draft.message,
-}
+  to: @draft.to,
+  from: @draft.from,
+}.tidied()
 
 pub live code = link.encode(@secret)
 
 fn Draft.new(secret: Secret) -> Draft {
-  Draft { seed: secret.seed, board: Board(secret.clues), message: secret.message }
+  Draft { seed: secret.seed, board: Board(secret.clues), message: secret.message, to: secret.to, from: secret.from }
 }
 
 fn example() -> Secret {
@@ -84,6 +89,16 @@ pub fn save() { @saved.set(@code) }
 
 pub fn set_message(message: Str) {
   @draft.message = message
+  save()
+}
+
+pub fn set_to(name: Str) {
+  @draft.to = name
+  save()
+}
+
+pub fn set_from(name: Str) {
+  @draft.from = name
   save()
 }
 

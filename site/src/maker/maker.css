@@ -19,6 +19,9 @@ textarea {
   resize: none;
 }
 
+.names { display: grid; grid-template-columns: repeat(2, minmax(0, 1fr)); gap: 0.6rem; margin-top: 0.5rem; }
+.names span { color: var(--soft); }
+
 .forgetting { display: flex; align-items: center; justify-content: space-between; gap: 0.5rem; }
 .forgetting small { color: var(--soft); }
 .forgetting button { flex: none; }
@@ -37,7 +40,7 @@ textarea {
 /* Whatever takes the focus is scrolled clear of the footer. */
 .panel :global(section *) { scroll-margin-bottom: 5.5rem; }
 
-input { width: 100%; margin-top: 1rem; }
+:global(dialog) input { width: 100%; margin-top: 1rem; }
 
 @media (width < 50rem) {
   .maker { grid-template-columns: minmax(0, 1fr); height: auto; }

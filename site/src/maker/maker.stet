@@ -4,7 +4,7 @@ import icons { Icon }
 import widgets/dialog
 import widgets/toasts
 import widgets/tooltips
-import ../rules/secret { character_count, most_characters }
+import ../rules/secret { Field, as_sent, character_count, most_characters }
 import ../walk/progress
 import ./clues { Clues }
 import ./draft
@@ -23,7 +23,7 @@ pub view Maker() {
           "Hide a message in a garden of confetti. It can only be read from one spot, and your clues lead there."
         </p>
       </header>
-      // The keys take a forgotten garden out of the box's own undo, and close its link.
+      // The keys take a forgotten garden out of the boxes' own undo, and close its link.
       <Message
         key={draft.times_replaced}
         on.focusin={@is_on_clues = false}
@@ -62,13 +62,31 @@ view Message(...section) {
       value={draft.secret.message}
       on.input={draft.set_message(value)}
     ></textarea>
+    <div class="names">
+      <Name label="To" field={:to} name={draft.to} on.rename={draft.set_to(value)}/>
+      <Name label="From" field={:from} name={draft.from} on.rename={draft.set_from(value)}/>
+    </div>
   </section>
+}
+
+view Name(label: Str, field: Field, name: Str, on.rename: Text) {
+  <label class="input">
+    <span>{label}</span>
+    <input
+      dir="auto"
+      autocomplete="off"
+      placeholder="optional"
+      aria-invalid={field.problem_with(as_sent(name)) is not none}
+      value={name}
+      on.input={on.rename(value)}
+    />
+  </label>
 }
 
 view Forgetting() {
   fn ask() {
-    detail = "Its message and clues will be erased from this browser. Links that you’ve already "
-      + "copied still work. The browser’s own history may still hold a link that you tried."
+    detail = "Its message, names and clues will be erased from this browser. Links that you’ve "
+      + "already copied still work. The browser’s own history may still hold a link that you tried."
     if await dialog.confirm(
       "Forget this garden?",
       detail: detail,

@@ -1,4 +1,4 @@
-import test_tabs { css, wait }
+import test_tabs { BrowserTab, css, wait }
 import ../rules/garden
 import ../samples { open_slowly, shared_secret }
 
@@ -106,4 +106,40 @@ test "no control that Tab reaches is left behind the footer" {
   }
 
   expect tab.is_focused("Try the walk")
+}
+
+fn link_of(tab: BrowserTab) -> Text {
+  tab.click("Get the link")
+  address = tab.value("Link to your garden")
+  tab.click("Done")
+  address
+}
+
+test "names are in the link and in every tab, and spaces count as no name" {
+  set_time_limit(180s)
+  (tab, second) = (open_slowly("/"), open_slowly("/"))
+  expect tab.value("To") == "" and tab.value("From") == ""
+  nameless = link_of(tab)
+  for box in ["To", "From"] { tab.type(box, "   ") }
+  expect link_of(tab) == nameless and tab.value("To") == "   "
+
+  tab.type("To", "<b>Al</b> & 💍")
+  second.type("From", " Jo")
+  for it in [tab, second] {
+    expect it.value("To") == "<b>Al</b> & 💍" and it.value("From") == " Jo"
+    expect shared_secret(it).to == "<b>Al</b> & 💍" and shared_secret(it).from == " Jo"
+    expect it.is_disabled("Undo")
+  }
+}
+
+test "a name that's too long can't be sent, and isn't cut" {
+  set_time_limit(180s)
+  (tab, box) = (open_slowly("/"), each("To", "From"))
+  tab.paste(box, "x".repeat(24))
+  expect tab.is_visible("Try the walk") and tab.is_visible("Get the link")
+  tab.paste(box, "yz")
+  tab.reload()
+  expect tab.texts(css(".alert")) == ["The name in “{box}” is 2 characters too long."]
+  expect tab.value(box).size == 26 and tab.attribute(box, "aria-invalid") == "true"
+  expect not tab.is_visible("Try the walk") and not tab.is_visible("Get the link")
 }
