@@ -22,11 +22,14 @@
 .clue { width: 100%; background: #231e4e; }
 .clue[aria-pressed="true"] { box-shadow: 0 0 0 2px var(--gold); }
 
+.tally { font-size: 0.8rem; white-space: nowrap; }
+.tally:not(.danger) { color: var(--soft); }
+
 .easel {
   display: grid;
   grid-template-columns: auto minmax(0, 1fr) auto;
   gap: 0.6rem;
-  margin-block: 0.3rem 0.5rem;
+  margin-block: 0.5rem;
 }
 .easel .empty { aspect-ratio: 1; margin: 0; }
 .tools {
@@ -57,3 +60,8 @@
 }
 .stamps small { grid-column: 1 / -1; text-align: center; color: var(--soft); }
 .stamps button:hover { background: #2e2860; }
+
+/* A slightly smaller pad keeps the ready-made clues in sight on a laptop. */
+@media (width >= 50rem) {
+  .easel { gap: 1.25rem; }
+}

@@ -1,10 +1,12 @@
-// The row of clues, and the tools for drawing the chosen one.
+// The row of clues, and the tools for writing and drawing the chosen one.
 import icons { Icon }
 import extra/sortable { Sortable }
 import widgets/toasts
-import ../doodle { Doodle }
+import ../doodle { Doodle, Face }
 import ../rules/board { Card }
-import ../rules/secret { Drawing, Paper, Stroke, most_clues }
+import ../rules/secret {
+  Drawing, Paper, Stroke, as_sent, character_count, longest_words, most_clues,
+}
 import ../rules/stamps { Stamp }
 import ./draft
 import ./pad { Pad }
@@ -40,10 +42,14 @@ pub view Clues(...section) {
           aria-pressed={card.id == draft.board.chosen_id}
           on.click={draft.choose_clue(card.id)}
         >
-          <Doodle drawing={card.clue.drawing}/>
+          <Face clue={card.clue}/>
         </button>
       }
     </Sortable>
+    if draft.board.chosen() is some(clue) {
+      // The key keeps the box's own undo from bringing in another clue's words, or forgotten ones.
+      <Words key="{draft.times_replaced} {draft.board.chosen_id}" words={clue.words}/>
+    }
     <div class="easel">
       <Papers chosen={edit @paper}/>
       if draft.board.chosen() is some(clue) {
@@ -72,6 +78,26 @@ fn add_stroke(stroke: Stroke) {
   }
 }
 
+view Words(words: Str) {
+  live count = character_count(as_sent(words))
+
+  <div class="input">
+    <input
+      dir="auto"
+      autocomplete="off"
+      aria-label="Words for this clue"
+      placeholder="Words for this clue"
+      aria-invalid={@count > longest_words}
+      value={words}
+      on.input={draft.set_words(value)}
+      on.blur={draft.end_typing()}
+    />
+    <span class="tally" class.danger={@count > longest_words}>
+      if @count > 0 { "{@count} / {longest_words}" } else { "(optional)" }
+    </span>
+  </div>
+}
+
 view Papers(edit chosen: Paper) {
   <div class="tools" role="group" aria-label="Paper color">
     for paper in Paper.all {
@@ -91,10 +117,10 @@ view Tools() {
   live has_none = draft.board.cards.is_empty()
 
   <div class="tools">
-    <Tool label="Undo" disabled={not draft.history.can_undo()} on.click={draft.step_back()}>
+    <Tool label="Undo" disabled={not draft.can_undo} on.click={draft.step_back()}>
       <Icon name={icons.undo_2}/>
     </Tool>
-    <Tool label="Redo" disabled={not draft.history.can_redo()} on.click={draft.step_forward()}>
+    <Tool label="Redo" disabled={not draft.can_redo} on.click={draft.step_forward()}>
       <Icon name={icons.redo_2}/>
     </Tool>
     <Tool label="Clear the pad" disabled={@has_none} on.click={draft.redraw(Drawing {})}>

@@ -1,4 +1,6 @@
 import test_tabs { BrowserTab, css, wait }
+import ../pixels { Screen }
+import ../rules/lettering
 import ../rules/link
 import ../rules/secret { Clue, Dot, Secret }
 import ../samples { open_slowly, shared_secret }
@@ -18,11 +20,11 @@ fn stroke_of(paper: Paper, places: [(u8, u8)]) -> Stroke {
   Stroke { paper, dots: places.map(((x, y)) => Dot { x, y }) }
 }
 
-test "a new clue has to be drawn on, and the link holds what was drawn" {
+test "a new clue is blank until it's drawn on, and the link holds what was drawn" {
   set_time_limit(180s)
   tab = open_slowly("/")
   tab.click("Add a clue")
-  expect tab.texts(css(".alert")) == ["Clue 4 is blank. Draw on it, or remove it."]
+  expect tab.texts(css(".alert")) == ["Clue 4 is blank. Draw on it, give it words, or remove it."]
   tab.click("Fern")
   draw(tab, [(20, 30), (60, 30), (100, 30), (100, 300)])
   expect tab.attribute(css(".pad .ink"), "points") == "20,30 100,30 100,239"
@@ -101,6 +103,7 @@ test "there can be from no clues to five" {
   expect tab.is_disabled("Add a clue")
   for _ in 0..5 { tab.click("Remove this clue") }
   expect tab.texts(css(".stop")) == ["★"] and shared_secret(tab).clues.is_empty()
+  expect not tab.is_visible(box)
 }
 
 test "a clue that runs out of ink says so, and can still be sent" {
@@ -133,4 +136,135 @@ test "five clues fit on a phone" {
   tab.resize(340, 700)
   for _ in 0..2 { tab.click("Add a clue") }
   expect not tab.overflows_horizontally(css("html"))
+}
+
+const box = "Words for this clue"
+
+// A small window is quicker to paint.
+fn open_maker() -> BrowserTab {
+  tab = open_slowly("/")
+  tab.resize(820, 800)
+  tab
+}
+
+fn worded(stamp: Stamp, words: Str) -> Clue { Clue { ..stamp.clue(), words } }
+
+test "what's typed in the sample is in its link, with the clue that it was typed for" {
+  set_time_limit(180s)
+  tab = open_maker()
+  expect tab.value(box) == ""
+  for (label, text) in [("To", "Sam"), ("From", "Jo"), (box, "Where we met")] {
+    tab.type(label, text)
+  }
+
+  tab.click("Clue 3")
+  expect tab.value(box) == ""
+  tab.type(box, "You can guess")
+  sent = shared_secret(tab)
+  expect sent == Secret { ..samples.story(), seed: sent.seed }
+
+  second = open_maker()
+  expect second.value(box) == "Where we met"
+  second.click("Clear the pad")
+  expect shared_secret(tab).clues[0] == Clue { words: "Where we met" }
+}
+
+test "words that are too long can't be sent, and aren't cut" {
+  set_time_limit(180s)
+  (tab, words) = (open_maker(), samples.flat_white.replace("é", each("é", "e\u{301}")))
+  tab.click("Clue 2")
+  tab.paste(box, words)
+  expect shared_secret(tab).clues[1].words == words and tab.texts(css(".tally")) == ["40 / 40"]
+  tab.paste(box, "!")
+  for _ in 0..2 {
+    expect tab.value(box) == "{words}!"
+    expect tab.texts(css(".alert")) == ["Clue 2’s words are 1 character too long."]
+    expect not tab.is_visible("Try the walk") and not tab.is_visible("Get the link")
+    tab.reload()
+    tab.click("Clue 2")
+  }
+
+  tab.paste(box, "💍".repeat(5000))
+  wait(500ms)
+  expect tab.texts(css(".alert")) == ["Clue 2’s words are 5,001 characters too long."]
+  expect tab.is_visible("Clue 2, from its spot")
+}
+
+test "a clue can have only words, which are in the row and the preview as they're typed" {
+  set_time_limit(180s)
+  tab = open_slowly("/")
+  tab.click("Add a clue")
+  tab.type(box, "  ")
+  expect tab.has_text(css(".alert"), "Clue 4 is blank") and tab.texts(css(".clue text")) == []
+  tab.type(box, "Look behind you")
+  expect tab.texts(css(".clue text")) == ["Look…"]
+  expect shared_secret(tab).clues[3] == Clue { words: "Look behind you" }
+
+  for words in ["I I", "I I I"] {
+    tab.type(box, words)
+    wait(500ms)
+    line = lettering.set_lines(words, setting: :words_alone)[0]
+    expect Screen(tab).strokes_in(line) == words.bytes.count(byte => byte == 'I')
+  }
+}
+
+test "words go with their clue through each step of Undo and Redo, and names stay" {
+  set_time_limit(180s)
+  tab = open_maker()
+  tab.type(box, "One")
+  for control in ["Star", "Clue 2"] { tab.click(control) }
+  tab.type(box, "Two")
+  tab.press_in("Move Clue 2", "space")
+  for key in ["left", "space"] { tab.press(key) }
+  wait(500ms)
+  tab.type("To", "Sam")
+  tab.click("Remove this clue")
+
+  (star, boat, ring) = (worded(:star, "One"), worded(:boat, "Two"), Stamp.ring.clue())
+  steps: List<List<Clue>> = [
+    [Stamp.cup.clue(), Stamp.boat.clue(), ring],
+    [worded(:cup, "One"), Stamp.boat.clue(), ring],
+    [star, Stamp.boat.clue(), ring],
+    [star, boat, ring],
+    [boat, star, ring],
+    [star, ring],
+  ]
+  for (button, order) in [("Undo", steps.reversed()), ("Redo", copy steps)] {
+    for clues in order[1..] {
+      tab.click(button)
+      sent = shared_secret(tab)
+      expect sent.clues == clues and sent.to == "Sam"
+    }
+
+    expect tab.is_disabled(button)
+  }
+}
+
+test "a run of typing ends when its box is left, and is no step if it changes nothing" {
+  set_time_limit(180s)
+  tab = open_maker()
+  for key in ["a", "backspace"] {
+    tab.press_in(box, key)
+    expect tab.is_enabled("Undo") == (key == "a")
+  }
+
+  for label in [box, "To", box] { tab.press_in(label, "a") }
+  tab.click("Undo")
+  expect tab.value(box) == "a" and tab.is_enabled("Redo")
+  tab.press_in(box, "b")
+  expect tab.is_disabled("Redo")
+  for _ in 0..2 { tab.click("Undo") }
+  expect tab.value(box) == "" and tab.is_disabled("Undo")
+}
+
+test "the box's own undo never gives a clue another's words" {
+  set_time_limit(180s)
+  tab = open_maker()
+  tab.type(box, "One")
+  for key in ["ctrl+a", "backspace"] { tab.press_in(box, key) }
+  tab.click(each("Clue 2", "Remove this clue"))
+  for key in ["ctrl+z", "ctrl+z", "ctrl+shift+z"] {
+    tab.press_in(box, key)
+    expect tab.value(box) == ""
+  }
 }

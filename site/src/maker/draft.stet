@@ -16,9 +16,15 @@ data Draft { seed: u16, board: Board, message: Text, to: Text, from: Text }
 live saved = storage.slot(storage_key, "", on.outside_change: load())
 
 var draft = Draft(link.decode(@saved.value) else example())
-pub var history = History<Board>.new()
+var history = History<Board>.new()
 pub var times_replaced = 0
 pub var times_forgotten = 0
+
+// A run of typing in a clue is one step, which goes into the history when the run ends.
+var before_typing: Board? = none
+live has_typed = @before_typing is some(before) and before != @draft.board
+pub live can_undo = @has_typed or @history.can_undo()
+pub live can_redo = not @has_typed and @history.can_redo()
 
 // These are as they were typed. In the secret, a box with nothing to see is empty.
 pub live board = @draft.board
@@ -36,7 +42,13 @@ pub live secret = Secret {
 pub live code = link.encode(@secret)
 
 fn Draft.new(secret: Secret) -> Draft {
-  Draft { seed: secret.seed, board: Board(secret.clues), message: secret.message, to: secret.to, from: secret.from }
+  Draft {
+    seed: secret.seed,
+    board: Board(secret.clues),
+    message: secret.message,
+    to: secret.to,
+    from: secret.from,
+  }
 }
 
 fn example() -> Secret {
@@ -59,6 +71,7 @@ fn load() {
 fn replace_with(other: Secret) {
   @draft = Draft(other)
   @history.clear()
+  @before_typing = none
   @times_replaced += 1
 }
 
@@ -107,7 +120,18 @@ pub fn replant() {
   save()
 }
 
+pub fn set_words(words: Str) {
+  if @before_typing is none { @before_typing = @draft.board }
+  @draft.board.reword(words)
+  save()
+}
+
+pub fn end_typing() {
+  if @before_typing.take() is some(before) and before != @draft.board { @history.record(before) }
+}
+
 fn change_board(change: fn(edit Board)) {
+  end_typing()
   var changed = @draft.board
   change(edit changed)
   if changed == @draft.board { return }
@@ -116,7 +140,10 @@ fn change_board(change: fn(edit Board)) {
   save()
 }
 
-pub fn choose_clue(id: Int) { @draft.board.chosen_id = id }
+pub fn choose_clue(id: Int) {
+  end_typing()
+  @draft.board.chosen_id = id
+}
 
 pub fn add_clue() { change_board(it => it.add()) }
 
@@ -141,9 +168,11 @@ pub fn add_stroke(stroke: Stroke) -> Bool {
 }
 
 pub fn step_back() {
+  end_typing()
   if @history.undo(edit @draft.board) { save() }
 }
 
 pub fn step_forward() {
+  end_typing()
   if @history.redo(edit @draft.board) { save() }
 }

@@ -4,11 +4,11 @@
   display: flex;
   flex-direction: column;
   gap: 0.9rem;
-  padding: 1.25rem 1.5rem 0;
+  padding: 1rem 1.5rem 0;
   overflow-y: auto;
 }
 
-h1 { font-size: 2.1rem; line-height: 1.1; }
+h1 { margin-bottom: 0.25rem; font-size: 2.1rem; line-height: 1.1; }
 header p { margin-top: 0; color: var(--soft); }
 
 textarea {
@@ -20,6 +20,7 @@ textarea {
 }
 
 .names { display: grid; grid-template-columns: repeat(2, minmax(0, 1fr)); gap: 0.6rem; margin-top: 0.5rem; }
+.panel :global(.input:has([aria-invalid="true"])) { border-color: var(--destructive); }
 .names span { color: var(--soft); }
 
 .forgetting { display: flex; align-items: center; justify-content: space-between; gap: 0.5rem; }

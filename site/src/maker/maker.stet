@@ -29,7 +29,11 @@ pub view Maker() {
         on.focusin={@is_on_clues = false}
         on.input={@is_on_clues = false}
       />
-      <Clues on.focusin={@is_on_clues = true} on.pointerdown={@is_on_clues = true}/>
+      <Clues
+        on.focusin={@is_on_clues = true}
+        on.input={@is_on_clues = true}
+        on.pointerdown={@is_on_clues = true}
+      />
       <Forgetting/>
       <Sending key={draft.times_forgotten}/>
     </div>
@@ -75,7 +79,7 @@ view Name(label: Str, field: Field, name: Str, on.rename: Text) {
     <input
       dir="auto"
       autocomplete="off"
-      placeholder="optional"
+      placeholder="(optional)"
       aria-invalid={field.problem_with(as_sent(name)) is not none}
       value={name}
       on.input={on.rename(value)}

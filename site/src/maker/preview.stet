@@ -7,7 +7,7 @@ import ../paint/staging { Shot, Spotlight }
 import ../plan { Plan }
 import ../rules/garden { Garden, grow }
 import ../rules/pose { Pose, ramp }
-import ../rules/secret { Secret, message_problem }
+import ../rules/secret { Field, Secret, message_problem }
 import ../rules/walking
 
 // These are seconds into the camera's round.
@@ -64,9 +64,14 @@ pub view Preview(secret: Secret, picture: Int, children: view()) {
   </figure>
 }
 
-// The garden stays up while the message is empty or too long.
-fn showable(secret: Secret) -> Secret {
-  if message_problem(secret.message) is none { secret } else { Secret { ..secret, message: "…" } }
+// The garden stays up while the message is empty, or it or a clue's words can't be sent.
+fn showable(take secret: Secret) -> Secret {
+  if message_problem(secret.message) is not none { secret.message = "…" }
+  for index, edit clue in secret.clues {
+    if Field.words(index + 1).problem_with(clue.words) is not none { clue.words = "…" }
+  }
+
+  secret
 }
 
 fn shot_at(garden: Garden, picture: Int, clock: F64) -> Shot {

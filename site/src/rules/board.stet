@@ -28,6 +28,24 @@ pub fn Board.remove(edit self) {
 }
 
 pub fn Board.redraw(edit self, drawing: Drawing) {
+  claim @cards.map(card => card.clue.words) == (old @cards).map(card => card.clue.words)
+
   position = @position() else return
   @cards[position].clue.drawing = drawing
+}
+
+pub fn Board.reword(edit self, words: Str) {
+  // Only the chosen clue's words change, and they're just what was typed.
+  claim @chosen_id == old @chosen_id, @cards.size == old @cards.size
+  claim every i, card in old @cards {
+    @cards[i]
+      == if old @position() == i {
+        Card { ..card, clue: Clue { ..card.clue, words } }
+      } else {
+        card
+      }
+  }
+
+  position = @position() else return
+  @cards[position].clue.words = words
 }

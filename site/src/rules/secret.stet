@@ -128,7 +128,7 @@ pub fn Problem.advice(self) -> Text {
     :too_long(excess) => "The message is {too_long_by(excess)}."
     :too_many_lines => "The message can have up to {most_lines} lines."
     :too_many_clues => "A garden has room for {most_clues} clues."
-    :blank_clue(number) => "Clue {number} is blank. Draw on it, or remove it."
+    :blank_clue(number) => "Clue {number} is blank. Draw on it, give it words, or remove it."
     :too_much_ink => "A clue has too much detail."
     :overfull(field, excess) => "{field.subject()} {too_long_by(excess)}."
     :line_break(field) => "{field.subject()} on more than one line. Take out the line break."
