@@ -1,9 +1,11 @@
 import test_tabs { BrowserTab, TabStorageArea, css }
+import ../rules/secret { Clue }
 import ../samples { be_led_to, open_slowly, shared_secret }
 
 with test_tabs
 
 const question = "Marry me, Sam?"
+const boxes: List<Text> = ["To", "From", "Words for this clue"]
 
 // A small window is quicker to paint.
 fn open_maker() -> BrowserTab {
@@ -18,6 +20,7 @@ fn forget_garden(tab: BrowserTab) {
 
 fn expect_forgotten(tab: BrowserTab) {
   expect tab.value("Your message") == "Will you marry me?" and tab.count(css(".clue")) == 3
+  expect boxes.all(box => tab.value(box) == "")
   expect tab.is_disabled("Undo") and tab.is_disabled("Redo")
   expect TabStorageArea.all.flat_map(area => tab.stored_keys(area)) == []
 }
@@ -157,4 +160,55 @@ test "a forgotten garden can't be undone in a tab that slept until the next one 
     tab.press_in("Your message", key)
     expect tab.value("Your message") == "Will you marry me?"
   }
+}
+
+test "names and words are forgotten in every tab, and no box's own undo brings them back" {
+  set_time_limit(180s)
+  (tab, second) = (open_maker(), open_maker())
+  is_deleted = each(false, true)
+  for it in [second, tab] {
+    for box in boxes {
+      it.type(box, "Sam")
+      if is_deleted {
+        for key in ["ctrl+a", "backspace"] { it.press_in(box, key) }
+      }
+    }
+  }
+
+  forget_garden(each(tab, second))
+  for it in [tab, second] {
+    for box in boxes {
+      for key in ["ctrl+z", "ctrl+z", "ctrl+shift+z"] {
+        it.press_in(box, key)
+        expect it.value(box) == ""
+      }
+    }
+
+    expect_forgotten(it)
+  }
+}
+
+test "a walk with words in it is forgotten with its draft" {
+  set_time_limit(180s)
+  tab = open_maker()
+  for (box, text) in [("To", " "), ("From", "Jo"), ("Words for this clue", "Hi")] {
+    tab.type(box, text)
+  }
+
+  for control in ["Try the walk", "Step into the garden"] { tab.click(control) }
+  be_led_to(tab, "Clue 1 of 3")
+  tab.click("Back to editing")
+  forget_garden(tab)
+  expect_forgotten(tab)
+}
+
+test "another tab's edit ends a run of typing, so that Undo can't erase that edit" {
+  set_time_limit(180s)
+  (tab, second) = (open_maker(), open_maker())
+  tab.type("Words for this clue", "One")
+  second.click("Star")
+  expect tab.is_disabled("Undo") and tab.value("Words for this clue") == "One"
+  tab.press_in("Words for this clue", "s")
+  tab.click("Undo")
+  expect shared_secret(second).clues[0] == Clue { ..Stamp.star.clue(), words: "One" }
 }

@@ -143,3 +143,20 @@ test "a name that's too long can't be sent, and isn't cut" {
   expect tab.value(box).size == 26 and tab.attribute(box, "aria-invalid") == "true"
   expect not tab.is_visible("Try the walk") and not tab.is_visible("Get the link")
 }
+
+test "a draft from before clues had words opens without any, and keeps its link" {
+  set_time_limit(180s)
+  tab = open_slowly("/")
+  tab.store(:local, "draft", "\"{samples.house_and_star_code}\"", is_heard: false)
+  tab.reload()
+  tab.click("Clue 2")
+  for box in ["To", "From", "Words for this clue"] { expect tab.value(box) == "" }
+  expect link_of(tab).cut('#').1 == samples.house_and_star_code
+  tab.type("Words for this clue", "Hi")
+  expect link_of(tab).cut('#').1 != samples.house_and_star_code
+  for _ in 0..2 { tab.press_in("Words for this clue", "backspace") }
+  expect link_of(tab).cut('#').1 == samples.house_and_star_code
+
+  tab.click("Try the walk")
+  expect tab.texts(css("dialog h1")) == ["Someone has hidden a message for you"]
+}
