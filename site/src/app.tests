@@ -149,6 +149,27 @@ test "in a window of any shape, nothing covers a picture on a walk" {
   expect_clear_in_any_window(tab, pictures[5].sheet)
 }
 
+test "in a window of any shape, nothing covers a clue's words, with a drawing or without" {
+  set_time_limit(360s)
+  var secret = samples.wordiest()
+  secret.clues[0] = Clue { words: "💍".repeat(40) }
+  pictures = grow(secret).pictures[..5]
+  all = Sheet {
+    traces: pictures.flat_map(it => it.sheet.traces),
+    lines: pictures.flat_map(it => it.sheet.lines),
+  }
+
+  tab = open_as_draft(secret)
+  if each(true, false) {
+    tab.click("Clue 1")
+  } else {
+    for control in ["Try the walk", "Step into the garden"] { tab.click(control) }
+    samples.be_led_to(tab, "Clue 1 of 5")
+  }
+
+  expect_clear_in_any_window(tab, all)
+}
+
 test "in a window of any shape, the welcome shows the longest names whole, and its buttons" {
   set_time_limit(360s)
   name = each("W".repeat(24), "💍".repeat(24), "W".repeat(7))

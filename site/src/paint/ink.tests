@@ -216,3 +216,46 @@ test "a clue's words run the way of their first letter, even after they wrap" {
   be_led_to(tab, "Clue 1 of 1")
   expect sides_with_blocks(Screen(tab), garden.grow(secret).pictures[0].sheet.lines[1]) == [side]
 }
+
+// Fern paper has little red in it, unlike ink or a ring.
+fn is_marked(screen: Screen, line: Line, middle: Int, width: Int) -> Bool {
+  for rise in [0, -1, 1, -2, 2] {
+    for across in middle - width / 2..middle + width / 2 by 3 {
+      if screen.color_at(across, line.up + rise * line.size / 8).r > 130 { return true }
+    }
+  }
+
+  false
+}
+
+// W's and rings are evenly spaced, so each is looked for. Other lines are tried on either side.
+fn expect_painted(screen: Screen, line: Line) {
+  count = if line.text.has(' ') or line.text.contains("؟") { 2 } else { line.text.char_count() }
+  width = line.width / count
+  for index in 0..count {
+    middle = width * index + width / 2 - line.width / 2
+    expect (copy line.text, index, is_marked(screen, line, middle, width))
+      == (copy line.text, index, true)
+  }
+}
+
+test "the hardest words are all painted, inside their room and under no panel" {
+  set_time_limit(360s)
+  (width, height) = each((320, 568), (568, 320), (1280, 800))
+  tab = enter(samples.wordiest())
+  tab.resize(width, height)
+  for clue, picture in garden.grow(samples.wordiest()).pictures[..5] {
+    be_led_to(tab, "Clue {clue + 1} of 5")
+    (screen, lines) = (Screen(tab), picture.sheet.lines)
+    expect screen.panels_over(picture.sheet) == []
+    for line in lines { expect_painted(screen, line) }
+
+    // There's bare paper between the words and the drawing above, and the arrow below.
+    (first, last) = (lines[0], lines[lines.size - 1])
+    for up in [first.up + first.height() / 2 + 10, last.up - last.height() / 2 - 10] {
+      for across in -140..=140 by 7 { expect not screen.has_ink_at(across, up) }
+    }
+  }
+
+  be_led_to(tab, "?")
+}
