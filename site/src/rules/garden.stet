@@ -69,15 +69,23 @@ pub fn grow(secret: Secret) -> Garden {
     result.pictures[i].sheet == for_clue(clue, result.viewpoint(i), result.viewpoint(i + 1).spot)
   }
 
-  claim every i, clue in secret.clues { result.words(i) == clue.words }
+  claim every i, clue in secret.clues { spelled(result.pictures[i].sheet.lines) == clue.words }
 
   // The last picture spells out exactly what was typed, with nothing drawn over it.
   claim result.message() == secret.message
   claim result.pictures[secret.clues.size].sheet.traces.is_empty()
+  claim result.pictures[secret.clues.size].sheet == Sheet { lines: set_lines(secret.message) }
 
   // No piece of any picture is lost or doubled on its way into the garden.
   claim every i in 0..secret.clues.size { result.pictures[i].is_all_hung(secret.seed, i + 1) }
   claim result.pictures[secret.clues.size].is_all_hung(secret.seed, 0)
+
+  // Each picture is worked out from its own sheet and the seed alone, and the grounds from neither.
+  claim identical(result.grounds, planting.lay_out(secret.seed, secret.clues.size + 1))
+  claim every i, picture in result.pictures {
+    picture
+      == tear_and_hang(picture.sheet, secret.seed, if i < secret.clues.size { i + 1 } else { 0 })
+  }
 
   grounds = planting.lay_out(secret.seed, secret.clues.size + 1)
   var pictures = List<Picture>()
@@ -141,6 +149,23 @@ fn hang(piece: Piece, edit dice: Rng) -> Scrap {
   })
 
   Scrap { corners, paper: piece.paper, whim: dice.below(1000) }
+}
+
+// A picture depends on no other clue's words or drawing, and nothing depends on the names.
+pub proof fn edits_move_nothing_else(before: Secret, after: Secret, picture: Int) {
+  require before.seed == after.seed, before.clues.size == after.clues.size
+  require 0 <= picture <= before.clues.size
+  require if picture < before.clues.size {
+    identical(before.clues[picture], after.clues[picture])
+  } else {
+    before.message == after.message
+  }
+
+  claim if grow(before) returns first {
+    if grow(after) returns second {
+      first.grounds == second.grounds and first.pictures[picture] == second.pictures[picture]
+    }
+  }
 }
 
 // From a picture's viewpoint, each corner of its scraps is seen where it was torn from.

@@ -33,6 +33,8 @@ pub fn spelled(lines: [Line]) -> Text { lines.map(line => line.text).join("") }
 pub fn set_lines(message: Str, setting: Setting = :message) -> List<Line> {
   // Every character that was typed is there, once and in order.
   claim spelled(result) == message
+  claim every line in result { line.size == result[0].size and line.up <= result[0].up }
+  claim every line in result { line.size >= setting.smallest_size }
 
   size = best_size(message, setting)
   rows = cut(message, row_sizes(message, size))
@@ -73,8 +75,15 @@ fn cut(message: Str, sizes: [Int]) -> List<Text> {
 }
 
 fn best_size(message: Str, setting: Setting) -> Int {
+  claim result >= setting.smallest_size
+
   var size = setting.largest_size
-  while size > setting.smallest_size and not fits(message, size, setting.tallest) { size -= 5 }
+  while size > setting.smallest_size and not fits(message, size, setting.tallest) {
+    invariant size >= setting.smallest_size and size % 5 == 0
+
+    size -= 5
+  }
+
   size
 }
 

@@ -117,13 +117,26 @@ fn with_texts(secret: Secret, texts: [Text]) -> Secret? {
 fn texts_bytes(texts: [Text]) -> List<u8> {
   claim read_texts(result) == some(texts), not result.has(texts_end)
 
+  prove every text in texts { text.bytes.all(byte => byte < text_end) } by {
+    is_below_the_ends(text)
+  }
+
   join_parts(texts.map(text => concat([text])), text_end)
 }
 
+proof fn is_below_the_ends(bytes: [u8]) {
+  require is_utf8(bytes)
+  claim every byte in bytes { byte < text_end }
+
+  if bytes.size == 0 { return }
+  utf8_rest(bytes)
+  is_below_the_ends(bytes[utf8_width(bytes[0])..])
+}
+
 fn read_texts(bytes: [u8]) -> List<Text>? {
-  var texts = List<Text>()
-  for part in split_parts(bytes, text_end) { texts.push(try part.utf8()) }
-  texts
+  parts = split_parts(bytes, text_end)
+  if parts.any(part => part.utf8() is none) { return none }
+  parts.map(part => part.utf8_lossy())
 }
 
 fn without_texts(secret: Secret) -> Secret {

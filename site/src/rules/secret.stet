@@ -104,8 +104,18 @@ pub fn message_problem(message: Str) -> Problem? {
   none
 }
 
+spec fn is_line_of(most: Int, text: Str) -> Bool {
+  character_count(text) <= most and not text.chars.list().any(is_line_break)
+}
+
 // Why this can't be sent, if there's a reason.
 pub fn Secret.problem(self) -> Problem? {
+  claim if result is none {
+    is_line_of(24, @to)
+      and is_line_of(24, @from)
+      and every clue in @clues { is_line_of(40, clue.words) }
+  }
+
   if message_problem(@message) is some(problem) { return problem }
   if Field.to.problem_with(@to) is some(problem) { return problem }
   if Field.from.problem_with(@from) is some(problem) { return problem }

@@ -31,6 +31,13 @@ pub fn for_clue(clue: Clue, viewpoint: Viewpoint, next: Spot) -> Sheet {
   claim spelled(result.lines) == clue.words, result.lines.is_empty() == clue.words.is_empty()
   claim result.type_paper == (clue.drawing.strokes.first()?.paper else :rose)
 
+  // All of the drawing's ink is above the room for its words.
+  claim every traced in result.traces[..clue.drawing.strokes.size] {
+    every mark in traced.marks {
+      every line in result.lines { mark.up - ink_width > line.up + line.height() / 2 }
+    }
+  }
+
   lines = lines_of(clue)
   Sheet {
     traces: enlarged(clue.drawing, headroom(clue, lines)) + arrow(viewpoint, next),
@@ -56,6 +63,9 @@ fn headroom(clue: Clue, lines: [Line]) -> Int {
 // A drawing shrinks only if it's too tall for its room, and then by as much each way.
 fn enlarged(drawing: Drawing, room: Int) -> List<Trace> {
   require room > 0
+  claim every traced in result {
+    every mark in traced.marks { mark.up >= drawing_top - room }
+  }
 
   dots = drawing.strokes.flat_map(stroke => stroke.dots)
   (left, right) = span(dots.map(dot => Int(dot.x)))
@@ -63,6 +73,16 @@ fn enlarged(drawing: Drawing, room: Int) -> List<Trace> {
   height = ((bottom - top) * drawing_size).ceil_div(room)
   size = max(max(right - left, height), drawing_size / largest_enlargement)
   middle = drawing_top - room / 2
+  prove every stroke in drawing.strokes {
+    every dot in stroke.dots { dots.has(dot) and Int(dot.y) <= bottom }
+  }
+
+  prove every y in 0..=bottom {
+    (2 * y - top - bottom) * drawing_size / (2 * size) <= room / 2
+  } by {
+    shrinks_into(2 * y - top - bottom, bottom - top, size, room)
+  }
+
   drawing.strokes.map(stroke => Trace {
     paper: stroke.paper,
     marks: stroke.dots.map(dot => Mark {
@@ -70,6 +90,11 @@ fn enlarged(drawing: Drawing, room: Int) -> List<Trace> {
       up: middle - (2 * Int(dot.y) - top - bottom) * drawing_size / (2 * size),
     }),
   })
+}
+
+proof fn shrinks_into(offset: Int, height: Int, size: Int, room: Int) {
+  require offset <= height, room > 0, size > 0, height * drawing_size <= size * room
+  claim offset * drawing_size / (2 * size) <= room / 2
 }
 
 fn span(values: [Int]) -> (Int, Int) { (values.min() else 0, values.max() else 0) }
