@@ -62,8 +62,18 @@ reaches the canvas, and all handling of input, is only tested. The tests of pain
   cut. No two keyboard characters are painted alike. The guide keeps each line and its direction.
 
 **A clue's words keep every character, and hang with that clue and no other.**
+- Proved: the lines of a clue's picture, joined up, are exactly that clue's words. They're on scraps
+  and handed on to be painted as the message's lines are, and their room is below all of the drawing.
+  Rewording changes only the chosen clue, and redrawing changes no words. Editing one clue moves no
+  viewpoint and no other picture's scraps, and names move nothing.
+- Only tested: the words keep clear of the arrow, run the way of their first letter and are on the
+  right paper. A drawing that shrinks keeps its shape. The longest are painted letter by letter at 320
+  by 568, where their type is at least 16 pixels. They follow their clue through moves, Undo and Redo.
 
 **Nobody is shown a clue's words before finding it.**
+- Proved: what the guide is given to say doesn't depend on the words of a clue that hasn't been found.
+- Only tested: they're in no other text or label, and from the clue's own spot they're painted in
+  pieces until it's found.
 
 **Viewpoints are on walkable ground.**
 - Proved: each is inside the hedge, and clear of the pond, beds, trees and lamps. So is the gate. A
@@ -94,12 +104,13 @@ reaches the canvas, and all handling of input, is only tested. The tests of pain
 - Only tested: from its own spot, it's painted in pieces until the clues are found.
 
 **A shared link rebuilds the same garden.**
-- Proved: a link's code reads back as exactly the message, clues and seed that went into it. The
-  compiler checks that the garden is worked out from those alone. A new code ends in a letter or
-  digit. Nothing is taken off the end of an older one, which may end in `-` or `_`.
+- Proved: a link's code reads back as exactly the message, drawings, words, names and seed that went
+  into it. The compiler checks that the garden is worked out from those alone. A new code ends in a
+  letter or digit. Nothing is taken off the end of an older one, which may end in `-` or `_`.
 - Only tested: a link that has lost any of what it holds, or has a wrong letter that changes that, is
   refused. Any run of `. , ; : ! ? ) ] > ' "` or spaces after it is ignored, plain or percent-encoded.
-  One old link and 24 other gardens still have every scrap in the same place.
+  Two old links and 24 other gardens still have every scrap in the same place, and one of those links
+  is written again letter for letter. Words or names that break their limits are refused.
 
 **Coming back counts only what was found in that very garden.**
 - Proved: a saved bookmark counts for some finds only if it's the SHA-256 hash of that number and this
@@ -109,18 +120,24 @@ reaches the canvas, and all handling of input, is only tested. The tests of pain
 
 **Once a garden is forgotten, only its link brings it back.**
 - Proved: *Forget this garden* acts only after a yes.
-- Only tested: the draft, any unreadable copy and that tab's walk of it are erased. No tab's Undo
-  brings it back, and nor does a tab that was asleep. Another tab's walk, or one of an earlier draft,
-  leaves its bookmark, which holds no message or clue but could confirm an exact guess at them.
+- Only tested: the draft with its words and names, any unreadable copy and that tab's walk of it are
+  erased. No tab's Undo brings it back, and nor does a tab that was asleep. Another tab's walk, or one
+  of an earlier draft, leaves its bookmark, which holds no message, name or clue but could confirm an
+  exact guess at them.
 
 ## What the brief left open
 
 - Pictures are found in order. One whose turn hasn't come blows about when you near its spot, so
-  that nobody stumbles on the message.
+  that nobody stumbles on the message. The next clue's drawing gathers as you come near, but its words
+  go on blowing about until it's found.
 - Someone who stops within about a meter of the spot is eased onto it, and turned to the picture.
 - The scraps are the same on every device, but the letters on them are in that device's fonts.
 - On the scraps and in the guide, each line that's typed runs the way of its first letter, as it does
-  in the box. A message that's too tall for the guide scrolls there.
+  in the box. What's too tall for the guide scrolls there, and it then says *Scroll for more*.
+- A clue with only words is shown in the row and the tray by their first few letters, on rose paper.
+- A run of typing is one step of *Undo* until the box is left, or anything else is done to the clues.
+- Words that can't be sent are "…" in the preview, as such a message is.
+- The welcome leaves out spaces at either end of a name, though the link keeps them.
 - A garden with no words or names has the link that it had before there were any. A link whose words
   or names are too long, or have a line break, is refused as damaged.
 - A link isn't encrypted. Anyone who has it can walk the garden, or decode it.
@@ -135,7 +152,9 @@ reaches the canvas, and all handling of input, is only tested. The tests of pain
   If the browser can't save, each tab has its own draft, which has to be forgotten there.
 - A draft that can't be read gives way to the sample, and the next edit saves over it. A browser
   that's killed can lose a minute of saves.
-- The longest links are about 8,000 characters, which some chat apps may cut short.
+- The longest links are about 10,000 characters, or more with joined emoji such as 👩‍❤️‍👨. Some chat
+  apps may cut them short.
+- On a phone, the preview has usually scrolled out of sight by the time you reach a clue's words.
 
 ## The code
 

@@ -129,6 +129,8 @@ proof fn is_below_the_ends(bytes: [u8]) {
   claim every byte in bytes { byte < text_end }
 
   if bytes.size == 0 { return }
+
+  // The first character is made of smaller bytes, and what follows it is UTF-8 too.
   utf8_rest(bytes)
   is_below_the_ends(bytes[utf8_width(bytes[0])..])
 }
