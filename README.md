@@ -30,6 +30,11 @@ A tab remembers the latest walk in which something was found. If you come back t
 on* stands you at your last find, as dismissing the welcome does, and *Start again* forgets your finds.
 Any other garden starts at the gate. So do a new tab, *Try the walk*, and a browser that can't save.
 
+**To change one from its link,** walk it to its message, and choose *Edit this garden* in the tray.
+That garden becomes your draft, with its first clue chosen and nothing to undo. If you have a draft,
+and not just the untouched sample, you're asked first. The link itself never changes, so send a new
+one. If the garden is already your draft, the tray has *Back to editing* instead.
+
     stet run --watch    # serves the page
     stet test           # needs Node 22.15 or later, and Chromium
     stet prove
@@ -125,8 +130,16 @@ reaches the canvas, and all handling of input, is only tested. The tests of pain
   of an earlier draft, leaves its bookmark, which holds no message, name or clue but could confirm an
   exact guess at them.
 
+**The garden that you get to edit is exactly the one in the link.**
+
+**A link never replaces your draft without your yes.**
+
 ## What the brief left open
 
+- *Edit this garden* only appears once the message is found. The sender's screen shows the message and
+  every clue's words, and the page can't tell a sender from the person that it was sent to.
+- Any edit makes the sample a draft, even *Replant* or one that's undone. *Try the walk* and *Get the
+  link* don't.
 - Pictures are found in order. One whose turn hasn't come blows about when you near its spot, so
   that nobody stumbles on the message. The next clue's drawing gathers as you come near, but its words
   go on blowing about until it's found.
