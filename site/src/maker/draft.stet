@@ -16,6 +16,7 @@ data Draft { seed: u16, board: Board, message: Text, to: Text, from: Text }
 live saved = storage.slot(storage_key, "", on.outside_change: load())
 
 var draft = Draft(link.decode(@saved.value) else example())
+var is_untouched = link.decode(@saved.value) is none
 var history = History<Board>.new()
 pub var times_replaced = 0
 pub var times_forgotten = 0
@@ -65,6 +66,7 @@ fn load() {
   }
 
   replace_with(link.decode(@saved.value) else return)
+  @is_untouched = false
 }
 
 // The history is cleared, or Undo would erase another tab's work, or bring back a forgotten garden.
@@ -85,6 +87,7 @@ task catch_up {
 
 fn start_over() {
   replace_with(example())
+  @is_untouched = true
   @times_forgotten += 1
 }
 
@@ -98,7 +101,22 @@ pub fn forget() {
   start_over()
 }
 
-pub fn save() { @saved.set(@code) }
+// Whether there's nothing to lose. Another tab may have begun a draft that this one hasn't heard of.
+pub fn is_only_the_sample() -> Bool {
+  @saved.read_again()
+  @is_untouched
+}
+
+// Makes a link's garden the draft.
+pub fn adopt(linked: Secret) {
+  replace_with(linked)
+  save()
+}
+
+pub fn save() {
+  @is_untouched = false
+  @saved.set(@code)
+}
 
 pub fn set_message(message: Str) {
   @draft.message = message

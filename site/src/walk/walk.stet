@@ -1,11 +1,13 @@
 // The screen for someone who has opened a link.
 import browser
 import icons { Icon }
+import router
 import unicode
 import extra/gestures { Pointers }
 import widgets/dialog
 import ../doodle { Face }
 import ../frames
+import ../maker/draft
 import ../paint/camera { Camera }
 import ../paint/scene { Scene }
 import ../paint/staging { Shot }
@@ -49,6 +51,13 @@ pub view Walk(secret: Secret, is_own: Bool) {
   fn start_again() {
     progress.forget(secret)
     @has_entered = true
+  }
+
+  fn edit_garden() {
+    if draft.is_only_the_sample() or await ask_to_replace() {
+      draft.adopt(secret)
+      router.push("#")
+    }
   }
 
   fn play(canvas: HTMLCanvasElement) {
@@ -142,6 +151,11 @@ pub view Walk(secret: Secret, is_own: Bool) {
           <a class="back button ghost" href="#" aria-label="Back to editing">
             <Icon name={icons.pencil}/><span>"Back to editing"</span>
           </a>
+        } else if @hunt.goal(@garden) is none {
+          // Any sooner, the sender's screen would give away the message and the clues' words.
+          <button class="back ghost" aria-label="Edit this garden" on.click={await edit_garden()}>
+            <Icon name={icons.pencil}/><span>"Edit this garden"</span>
+          </button>
         }
       </nav>
       <Guide garden={@garden} hunt={@hunt} on.lead={@hunt.visit(@garden, @hunt.found)}/>
@@ -155,7 +169,18 @@ pub view Walk(secret: Secret, is_own: Bool) {
         on.start_again={start_again()}
       />
     }
+    <dialog.ConfirmDialog/>
   </main>
+}
+
+fn ask_to_replace() -> Bool {
+  await dialog.confirm(
+    "Replace your draft?",
+    detail: "This garden will take its place, and your draft will be lost. Links that you’ve "
+      + "already copied still work.",
+    accept: "Replace it",
+    is_destructive: true,
+  )
 }
 
 view Finds(clues: [Clue], found: Int, on.choose: Size) {

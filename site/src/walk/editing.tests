@@ -1,0 +1,206 @@
+// Editing a garden from its link.
+import test_tabs { BrowserTab, TabStorageArea, becomes_true, css, wait }
+import ../rules/bookmark
+import ../rules/link
+import ../rules/secret { Secret }
+import ../samples { be_led_to, heading, open_slowly, shared_secret }
+
+with test_tabs
+
+// It's to Sam from Jo. Its clues are a house with "Our first flat", and just "Nearly there".
+const typo_code = "AlNhbf5Kb_5PdXIgZmlyc3QgZmxhdP5OZWFybHkgdGhlcmX-_wEATQMoKHjIyCjIbihuyMj9_v7_"
+  + "V2lsbCB5b3UgbWFyeSBtZT_fTTvE"
+
+const mended_code = "AlNhbf5Kb_5PdXIgZmlyc3QgZmxhdP5OZWFybHkgdGhlcmX-_wEATQMoKHjIyCjIbihuyMj9_v7_"
+  + "V2lsbCB5b3UgbWFycnkgbWU_gE-w3Q"
+
+const boxes: List<Text> = ["Your message", "To", "From", "Words for this clue"]
+const typo_texts: List<Text> = ["Will you mary me?", "Sam", "Jo", "Our first flat"]
+
+// A small window is quicker to paint.
+fn open_small(address: Str) -> BrowserTab {
+  tab = open_slowly(address)
+  tab.resize(400, 600)
+  tab
+}
+
+fn garden_in(code: Str) -> Secret { link.decode(code) else panic("the link should be readable") }
+
+fn walk_to_message(tab: BrowserTab, code: Str) {
+  tab.visit("/#{code}")
+  tab.click("Step into the garden")
+  count = garden_in(code).clues.size
+  for clue in 1..=count { be_led_to(tab, "Clue {clue} of {count}") }
+  be_led_to(tab, garden_in(code).message.words().list().join(" "))
+}
+
+// This is quicker than walking there.
+fn resume_at_message(tab: BrowserTab, code: Str) {
+  tab.store(:session, "walk", bookmark.after(garden_in(code), garden_in(code).clues.size + 1))
+  tab.visit("/#{code}")
+  tab.click("Carry on")
+}
+
+fn code_of(tab: BrowserTab) -> Text {
+  tab.click("Get the link")
+  address = tab.value("Link to your garden")
+  tab.click("Done")
+  address.cut('#').1 else ""
+}
+
+fn texts_in(tab: BrowserTab) -> List<Text> { boxes.map(box => tab.value(box)) }
+
+fn is_asking(tab: BrowserTab) -> Bool { tab.is_visible("Replace your draft?") }
+
+fn expect_typo_draft(tab: BrowserTab) {
+  expect tab.count(css("dialog")) == 0 and texts_in(tab) == typo_texts
+  expect tab.count(css(".clue")) == 2 and tab.attribute("Clue 1", "aria-pressed") == "true"
+  expect tab.count(css(".pad .ink")) == 1 and tab.texts(css(".clue text")) == ["Near…"]
+  expect tab.is_disabled("Undo") and tab.is_disabled("Redo")
+}
+
+test "a typo is mended from the link, which goes on having it" {
+  set_time_limit(180s)
+  tab = open_small("/#{typo_code}")
+  walk_to_message(tab, typo_code)
+  expect heading(tab) == "Will you mary me?" and tab.stored_keys(:local) == []
+  tab.click("Edit this garden")
+  expect_typo_draft(tab)
+  tab.reload()
+  expect_typo_draft(tab)
+  tab.click("Clue 2")
+  expect tab.value("Words for this clue") == "Nearly there" and tab.count(css(".pad .ink")) == 0
+  expect code_of(tab) == typo_code
+
+  tab.type("Your message", "Will you marry me?")
+  expect code_of(tab) == mended_code
+  for control in ["Try the walk", "Step into the garden"] { tab.click(control) }
+  expect tab.count(css(".unfound")) == 3 and tab.is_visible("Back to editing")
+  for title in ["Clue 1 of 2", "Clue 2 of 2", "Will you marry me?"] { be_led_to(tab, title) }
+  expect tab.is_visible("Back to editing") and not tab.is_visible("Edit this garden")
+
+  walk_to_message(tab, typo_code)
+  expect heading(tab) == "Will you mary me?"
+  expect tab.is_visible("Edit this garden") and not tab.is_visible("Back to editing")
+  tab.click("Hide a message of your own")
+  expect code_of(tab) == mended_code
+}
+
+test "a garden can't be edited until its message is found, since that would give it away" {
+  set_time_limit(180s)
+  tab = open_small("/#{typo_code}")
+  tab.click("Step into the garden")
+  for title in ["Clue 1 of 2", "Clue 2 of 2", "Will you mary me?"] {
+    expect tab.count("Edit this garden") == 0
+    be_led_to(tab, title)
+  }
+
+  expect tab.count("Edit this garden") == 1
+  tab.click("Go back to clue 1: Our first flat")
+  expect becomes_true(25s, () => heading(tab) == "Clue 1 of 2")
+  expect tab.is_visible("Edit this garden")
+  tab.reload()
+  tab.click("Start again")
+  expect tab.count("Edit this garden") == 0
+}
+
+test "a draft is only replaced after a yes, and then no tab's undo brings any of it back" {
+  set_time_limit(180s)
+  (first, second) = (open_small("/"), open_small("/"))
+  for (tab, text, stamp) in [(second, "Tea?", "Heart"), (first, "Move in with me?", "Star")] {
+    for box in boxes { tab.type(box, text) }
+    tab.click(stamp)
+  }
+
+  before = shared_secret(first)
+  walk_to_message(second, typo_code)
+  walk = (second.address(), second.screen(), second.attribute(css(".visitor"), "transform"))
+  for is_by_key in [false, true] {
+    second.click("Edit this garden")
+    expect is_asking(second) and second.texts(css("dialog button")) == ["Cancel", "Replace it"]
+    for words in ["your draft will be lost", "already copied still work"] {
+      expect second.has_text(css("dialog"), words)
+    }
+
+    second.key_down("down")
+    wait(1s)
+    second.key_up("down")
+    if is_by_key { second.press("escape") } else { second.click("Cancel") }
+    wait(1s)
+    expect (second.address(), second.screen(), second.attribute(css(".visitor"), "transform"))
+      == walk
+    expect second.count(css(".unfound")) == 0 and second.is_focused("Edit this garden")
+    expect shared_secret(first) == before and first.is_enabled("Undo")
+  }
+
+  for control in ["Edit this garden", "Replace it"] { second.click(control) }
+  for tab in [first, second] {
+    expect_typo_draft(tab)
+    for box in boxes {
+      for key in ["ctrl+z", "ctrl+z", "ctrl+shift+z"] {
+        tab.press_in(box, key)
+        expect texts_in(tab) == typo_texts
+      }
+    }
+
+    expect code_of(tab) == typo_code
+  }
+}
+
+test "a garden with no words or names, or no clues, keeps its code when it's edited" {
+  set_time_limit(180s)
+  (code, message, clue_count) = each(
+    (samples.house_and_star_code, "Will you marry me?", 2),
+    ("AQAF_0Rpbm5lcj8KQXQgOCDwn5KNg7vnfw", "Dinner?\nAt 8 💍", 0),
+  )
+  tab = open_small("/")
+  walk_to_message(tab, code)
+  tab.click("Edit this garden")
+  expect tab.value("Your message") == message and tab.value("To") == "" and tab.value("From") == ""
+  expect tab.count(css(".clue")) == clue_count and code_of(tab) == code
+  for clue in 1..=clue_count {
+    tab.click("Clue {clue}")
+    expect tab.value("Words for this clue") == "" and tab.count(css(".pad .ink")) == 1
+  }
+}
+
+test "a garden from a link can be forgotten, and then edited again with nothing asked" {
+  set_time_limit(180s)
+  tab = open_small("/")
+  for _ in 0..2 {
+    walk_to_message(tab, typo_code)
+    tab.click("Edit this garden")
+    expect_typo_draft(tab)
+    expect code_of(tab) == typo_code
+    for control in ["Forget this garden", "Forget it"] { tab.click(control) }
+    expect texts_in(tab) == ["Will you marry me?", "", "", ""] and tab.count(css(".clue")) == 3
+    expect TabStorageArea.all.flat_map(area => tab.stored_keys(area)) == []
+  }
+}
+
+test "a browser that can't save edits a link in that tab, and asks before replacing that" {
+  set_time_limit(180s)
+  tab = open_small("/")
+  tab.set_storage_full(true)
+  walk_to_message(tab, typo_code)
+  tab.click("Edit this garden")
+  expect_typo_draft(tab)
+  expect tab.is_visible("Your changes couldn't be saved on this device.")
+  tab.type("To", "Sammy")
+  tab.click("Dismiss")
+
+  walk_to_message(tab, typo_code)
+  tab.click("Edit this garden")
+  expect is_asking(tab)
+  for control in ["Cancel", "Hide a message of your own"] { tab.click(control) }
+  expect tab.value("To") == "Sammy" and tab.stored_keys(:local) == []
+}
+
+test "a draft is asked about even if this tab hasn't heard of it" {
+  set_time_limit(180s)
+  (tab, saved) = (open_small("/"), "\"{samples.signed_code}\"")
+  resume_at_message(tab, typo_code)
+  tab.store(:local, "draft", saved, is_heard: false)
+  tab.click("Edit this garden")
+  expect is_asking(tab) and tab.stored(:local, "draft") == saved
+}
