@@ -11,12 +11,15 @@ import ../walk/progress
 
 const storage_key = "draft"
 
+// This follows the saved code of a sample that hasn't been edited. `link.decode` skips it.
+const untouched_mark = "."
+
 data Draft { seed: u16, board: Board, message: Text, to: Text, from: Text }
 
 live saved = storage.slot(storage_key, "", on.outside_change: load())
 
 var draft = Draft(link.decode(@saved.value) else example())
-var is_untouched = link.decode(@saved.value) is none
+var is_untouched = link.decode(@saved.value) is none or @saved.value.ends_with(untouched_mark)
 var history = History<Board>.new()
 pub var times_replaced = 0
 pub var times_forgotten = 0
@@ -66,7 +69,7 @@ fn load() {
   }
 
   replace_with(link.decode(@saved.value) else return)
-  @is_untouched = false
+  @is_untouched = @saved.value.ends_with(untouched_mark)
 }
 
 // The history is cleared, or Undo would erase another tab's work, or bring back a forgotten garden.
@@ -101,7 +104,8 @@ pub fn forget() {
   start_over()
 }
 
-// Whether there's nothing to lose. Another tab may have begun a draft that this one hasn't heard of.
+// Whether there's nothing to lose. Another tab may have begun a draft that this one hasn't heard
+// of.
 pub fn is_only_the_sample() -> Bool {
   @saved.read_again()
   @is_untouched
@@ -110,38 +114,43 @@ pub fn is_only_the_sample() -> Bool {
 // Makes a link's garden the draft.
 pub fn adopt(linked: Secret) {
   replace_with(linked)
-  save()
+  save_edit()
 }
 
+// Even the sample is saved when it's tried or sent, so that it keeps its planting.
 pub fn save() {
+  @saved.set(if @is_untouched { @code + untouched_mark } else { @code })
+}
+
+fn save_edit() {
   @is_untouched = false
-  @saved.set(@code)
+  save()
 }
 
 pub fn set_message(message: Str) {
   @draft.message = message
-  save()
+  save_edit()
 }
 
 pub fn set_to(name: Str) {
   @draft.to = name
-  save()
+  save_edit()
 }
 
 pub fn set_from(name: Str) {
   @draft.from = name
-  save()
+  save_edit()
 }
 
 pub fn replant() {
   @draft.seed = any_seed()
-  save()
+  save_edit()
 }
 
 pub fn set_words(words: Str) {
   if @before_typing is none { @before_typing = @draft.board }
   @draft.board.reword(words)
-  save()
+  save_edit()
 }
 
 pub fn end_typing() {
@@ -155,7 +164,7 @@ fn change_board(change: fn(edit Board)) {
   if changed == @draft.board { return }
   @history.record(@draft.board)
   @draft.board = changed
-  save()
+  save_edit()
 }
 
 pub fn choose_clue(id: Int) {
@@ -187,10 +196,10 @@ pub fn add_stroke(stroke: Stroke) -> Bool {
 
 pub fn step_back() {
   end_typing()
-  if @history.undo(edit @draft.board) { save() }
+  if @history.undo(edit @draft.board) { save_edit() }
 }
 
 pub fn step_forward() {
   end_typing()
-  if @history.redo(edit @draft.board) { save() }
+  if @history.redo(edit @draft.board) { save_edit() }
 }

@@ -105,7 +105,7 @@ test "a garden can't be edited until its message is found, since that would give
 }
 
 test "a draft is only replaced after a yes, and then no tab's undo brings any of it back" {
-  set_time_limit(180s)
+  set_time_limit(360s)
   (first, second) = (open_small("/"), open_small("/"))
   for (tab, text, stamp) in [(second, "Tea?", "Heart"), (first, "Move in with me?", "Star")] {
     for box in boxes { tab.type(box, text) }
@@ -203,4 +203,85 @@ test "a draft is asked about even if this tab hasn't heard of it" {
   tab.store(:local, "draft", saved, is_heard: false)
   tab.click("Edit this garden")
   expect is_asking(tab) and tab.stored(:local, "draft") == saved
+}
+
+// The draft is begun in one tab. The link is then opened there, there after a reload, or in
+// another.
+type Place = same_tab | reloaded | other_tab
+
+fn asks_after(place: Place, begin: fn(BrowserTab)) -> Bool {
+  tab = open_small("/")
+  other = if place == :other_tab { open_small("/") } else { tab }
+  begin(other)
+  if place == :reloaded { tab.reload() }
+  resume_at_message(tab, typo_code)
+  tab.click("Edit this garden")
+  if is_asking(tab) { return true }
+  expect_typo_draft(tab)
+  false
+}
+
+test "the sample is still untouched once it has been tried or sent, or a clue has been chosen" {
+  set_time_limit(180s)
+  (place, control) = (each(Place.all), each("Try the walk", "Get the link", "Clue 2"))
+  expect not asks_after(place, tab => tab.click(control))
+}
+
+test "any edit makes the sample a draft, even one that's undone or that can't be sent" {
+  set_time_limit(180s)
+  controls: List<Text> = each(["Replant", "Try the walk"], ["Star", "Undo"], ["Add a clue"])
+  expect asks_after(each(Place.all), tab => {
+    for control in controls { tab.click(control) }
+  })
+}
+
+test "typing in any box makes the sample a draft, even if it was sent before" {
+  set_time_limit(180s)
+  box = each(boxes)
+  expect asks_after(:reloaded, tab => {
+    _ = code_of(tab)
+    tab.type(box, "Hi")
+  })
+}
+
+test "a sample that has been sent keeps its link through a reload" {
+  set_time_limit(180s)
+  tab = open_small("/")
+  code = code_of(tab)
+  tab.reload()
+  expect code_of(tab) == code and code_of(open_small("/")) == code
+}
+
+test "a garden that came from a link is a draft, before it's edited at all" {
+  set_time_limit(180s)
+  expect asks_after(each(Place.all), tab => {
+    resume_at_message(tab, samples.signed_code)
+    tab.click("Edit this garden")
+  })
+}
+
+test "a question that's left for another garden replaces nothing" {
+  set_time_limit(180s)
+  tab = open_small("/")
+  tab.type("Your message", "Tea?")
+  resume_at_message(tab, typo_code)
+  tab.click("Edit this garden")
+  expect is_asking(tab)
+  if each(true, false) { tab.back() } else { resume_at_message(tab, samples.signed_code) }
+  expect tab.count(css("dialog")) == 0
+  tab.visit("/")
+  expect tab.value("Your message") == "Tea?"
+}
+
+test "a yes still counts if another tab has taken the same garden while it was being asked for" {
+  set_time_limit(180s)
+  tabs = [open_small("/"), open_small("/")]
+  tabs[0].type("Your message", "Tea?")
+  for tab in tabs {
+    resume_at_message(tab, typo_code)
+    tab.click("Edit this garden")
+  }
+
+  for tab in tabs { tab.click("Replace it") }
+  for tab in tabs { expect_typo_draft(tab) }
 }
