@@ -149,6 +149,18 @@ test "in a window of any shape, nothing covers a picture on a walk" {
   expect_clear_in_any_window(tab, pictures[5].sheet)
 }
 
+test "in a window of any shape, the tray has room for Edit this garden" {
+  set_time_limit(360s)
+  tab = open_slowly("/")
+  tab.store(:session, "walk", bookmark.after(largest_secret(), 6))
+  tab.visit("/#{link.encode(largest_secret())}")
+  tab.click("Carry on")
+  expect tab.is_visible("Edit this garden")
+  pictures = grow(largest_secret()).pictures
+  all = Sheet { ..pictures[5].sheet, traces: pictures.flat_map(it => it.sheet.traces) }
+  expect_clear_in_any_window(tab, all)
+}
+
 test "in a window of any shape, nothing covers a clue's words, with a drawing or without" {
   set_time_limit(360s)
   var secret = samples.wordiest()

@@ -2,7 +2,7 @@
 import test_tabs { BrowserTab, TabStorageArea, becomes_true, css, wait }
 import ../rules/bookmark
 import ../rules/link
-import ../rules/secret { Secret }
+import ../rules/secret { Clue, Dot, Drawing, Paper, Secret, Stroke }
 import ../samples { be_led_to, heading, open_slowly, shared_secret }
 
 with test_tabs
@@ -284,4 +284,55 @@ test "a yes still counts if another tab has taken the same garden while it was b
 
   for tab in tabs { tab.click("Replace it") }
   for tab in tabs { expect_typo_draft(tab) }
+}
+
+test "a key that's let go during the question doesn't go on walking after Cancel" {
+  set_time_limit(180s)
+  tab = open_small("/")
+  tab.type("Your message", "Tea?")
+  resume_at_message(tab, typo_code)
+  tab.key_down("left")
+  tab.click("Edit this garden")
+  tab.key_up("left")
+  place = tab.attribute(css(".visitor"), "transform")
+  tab.click("Cancel")
+  wait(2s)
+  expect tab.attribute(css(".visitor"), "transform") == place
+}
+
+// It has as many clues, dots and characters as a garden may, and nearly all are joined emoji.
+fn fullest() -> Secret {
+  couple = "👩‍❤️‍👨"
+  strokes = List.filled_by(300, i => {
+    Stroke { paper: Paper.all[i % 5], dots: [Dot { x: u8(i % 20 * 12), y: u8(i / 20 * 17) }] }
+  })
+
+  Secret {
+    seed: 65_535,
+    clues: List.filled_by(5, i => Clue {
+      drawing: Drawing { strokes },
+      words: "{couple.repeat(39)}{i}",
+    }),
+    message: "{"{couple.repeat(12)}\n".repeat(5)}{couple.repeat(15)}",
+    to: couple.repeat(24),
+    from: " {couple.repeat(22)} ",
+  }
+}
+
+test "the fullest garden can be edited on a phone or a laptop, by pointer or by keyboard" {
+  set_time_limit(360s)
+  (width, height) = each((320, 568), (568, 320), (1280, 800))
+  (tab, code) = (open_small("/"), link.encode(fullest()))
+  tab.type("Your message", "Tea?")
+  resume_at_message(tab, code)
+  tab.resize(width, height)
+  expect not tab.bounding_box(css("nav")).overlaps(tab.bounding_box(css(".plan")))
+  for control in ["Edit this garden", "Cancel"] { tab.click(control) }
+
+  tab.press_in("Chimes", "tab")
+  expect tab.is_focused("Edit this garden")
+  tab.press("enter")
+  expect tab.is_focused("Cancel")
+  for key in ["tab", "enter"] { tab.press(key) }
+  expect tab.value("Your message") == fullest().message and code_of(tab) == code
 }
