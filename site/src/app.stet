@@ -12,6 +12,14 @@ const config = site.Config { base: "./" }
 // A garden is only forgotten once its sender has said yes.
 claim before draft.forget() { dialog.confirm returned true }
 
+// A link only takes a draft's place after a yes, unless that draft is just the untouched sample.
+claim before draft.adopt(_) {
+  dialog.confirm returned true or draft.is_only_the_sample returned true
+}
+
+// Otherwise a draft is only replaced by what another tab has saved, or by being forgotten.
+claim never uses draft.replace_with except [draft.adopt, draft.load, draft.forget]
+
 view Page() {
   live code = link.code_in(router.fragment())
   live shared = link.decode(@code)

@@ -35,17 +35,13 @@ pub live board = @draft.board
 pub live to = @draft.to
 pub live from = @draft.from
 
-pub live secret = Secret {
-  seed: @draft.seed,
-  clues: @draft.board.cards.map(card => card.clue),
-  message: @draft.message,
-  to: @draft.to,
-  from: @draft.from,
-}.tidied()
-
+pub live secret = @draft.as_typed().tidied()
 pub live code = link.encode(@secret)
 
 fn Draft.new(secret: Secret) -> Draft {
+  claim result.as_typed() == secret
+  claim result.board.chosen() == secret.clues.first()
+
   Draft {
     seed: secret.seed,
     board: Board(secret.clues),
@@ -53,6 +49,11 @@ fn Draft.new(secret: Secret) -> Draft {
     to: secret.to,
     from: secret.from,
   }
+}
+
+fn Draft.as_typed(self) -> Secret {
+  clues = @board.cards.map(card => card.clue)
+  Secret { seed: @seed, clues, message: @message, to: @to, from: @from }
 }
 
 fn example() -> Secret {
@@ -104,8 +105,7 @@ pub fn forget() {
   start_over()
 }
 
-// Whether there's nothing to lose. Another tab may have begun a draft that this one hasn't heard
-// of.
+// Another tab may have begun a draft that this one hasn't heard of.
 pub fn is_only_the_sample() -> Bool {
   @saved.read_again()
   @is_untouched
