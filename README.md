@@ -106,7 +106,8 @@ reaches the canvas, and all handling of input, is only tested. The tests of pain
 **The message stays hidden until its turn.**
 - Proved: until it's found, the guide's words don't depend on it. Each tick of a walk finds at most
   the next picture, and only on that picture's spot.
-- Only tested: from its own spot, it's painted in pieces until the clues are found.
+- Only tested: from its own spot, it's painted in pieces until the clues are found. *Edit this garden*
+  isn't offered until it's found.
 
 **A shared link rebuilds the same garden.**
 - Proved: a link's code reads back as exactly the message, drawings, words, names and seed that went
@@ -131,15 +132,24 @@ reaches the canvas, and all handling of input, is only tested. The tests of pain
   exact guess at them.
 
 **The garden that you get to edit is exactly the one in the link.**
+- Proved: a draft that's made from a garden has just its message, names, clues, words and seed, and
+  its first clue is chosen.
+- Only tested: the button hands over the garden that's being walked, the boxes show it, and *Get the
+  link* gives the same code, even for the fullest garden. It's saved at once, and other tabs follow.
+  No tab's Undo, nor any box's own, brings back the earlier draft.
 
 **A link never replaces your draft without your yes.**
+- Proved: *Edit this garden* acts only after a yes, or after finding that the draft is the untouched
+  sample.
+- Only tested: telling a draft from that sample, after a reload, from another tab and in a browser that
+  can't save. Opening or walking a link changes no draft, and nor do *Cancel*, Escape or Back.
 
 ## What the brief left open
 
 - *Edit this garden* only appears once the message is found. The sender's screen shows the message and
-  every clue's words, and the page can't tell a sender from the person that it was sent to.
+  every clue's words, and the page can't tell who sent a link from who was sent it.
 - Any edit makes the sample a draft, even *Replant* or one that's undone. *Try the walk* and *Get the
-  link* don't.
+  link* don't, though a sample that they saved before links could be edited counts as a draft.
 - Pictures are found in order. One whose turn hasn't come blows about when you near its spot, so
   that nobody stumbles on the message. The next clue's drawing gathers as you come near, but its words
   go on blowing about until it's found.
@@ -163,8 +173,8 @@ reaches the canvas, and all handling of input, is only tested. The tests of pain
 - *Replant* can't be undone.
 - Tabs share one draft. An edit in a second tab clears the first's Undo, and takes it back to clue 1.
   If the browser can't save, each tab has its own draft, which has to be forgotten there.
-- A draft that can't be read gives way to the sample, and the next edit saves over it. A browser
-  that's killed can lose a minute of saves.
+- A draft that can't be read gives way to the sample, and the next edit saves over it, as *Edit this
+  garden* does. A browser that's killed can lose a minute of saves.
 - The longest links are about 10,000 characters, or more with joined emoji such as 👩‍❤️‍👨. Some chat
   apps may cut them short.
 - On a phone, the preview has usually scrolled out of sight by the time you reach a clue's words.
