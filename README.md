@@ -42,41 +42,50 @@ one. If the garden is already your draft, the tray has *Back to editing* instead
 
 ## The rules that it keeps
 
-The proofs are about the garden's model, with the scraps at rest, and cover calls that return. What
-reaches the canvas, and all handling of input, is only tested. The tests of painting read pixels.
+Each picture is laid out on a flat *sheet* with a ragged edge, where each line of text is given its
+own *room*. The sheet is torn up, the blank pieces are thrown away, and the rest are hung as scraps.
+
+These gaps apply to every rule below:
+- The proofs are about where the scraps hang at rest, and don't rule out a crash or a hang. What's
+  painted on the canvas is only tested, by reading its pixels.
+- All handling of input is only tested. So is carrying a garden from the boxes to its link, and from
+  a link to the walk or the draft, which includes emptying names and words that have nothing to see.
+- Nothing is hidden from someone whose browser has that garden as its draft. *Back to editing* shows
+  them all of it, even from the gate.
 
 **Every scrap belongs to exactly one picture.**
-- Proved: in a grown garden, a picture's scraps are the pieces torn from its sheet, each hung once.
-  From its own viewpoint, each corner is seen exactly where it was torn from. Tearing leaves no gap
-  or overlap, apart from the sheet's ragged edge, before the blank pieces are thrown away.
+- Proved: a picture's scraps are the pieces kept from its sheet, each hung once. From the picture's
+  viewpoint, each corner is seen exactly where it was torn from. Tearing leaves no gap or overlap
+  inside the sheet's edge.
 - Checked on every call: each picture has at least one scrap.
 - Only tested: no piece that has some of a clue's ink is thrown away as blank.
 
 **Each clue is the picture that was drawn.**
-- Proved: the pictures are made from the clues in order, and keep as many strokes and dots as those.
+- Proved: the pictures come in the clues' order, and each has all of its clue's strokes, with as many
+  dots in each.
 - Only tested: the dots keep their places, each arrow points at the next viewpoint, and each of five
   clues is painted with its own strokes.
 
 **The message keeps every character that was typed.**
-- Proved: the lines of the last picture, joined up, are exactly the message. Every place in a line's
-  room is on exactly one scrap, if it's inside the sheet's ragged edge. Each line is handed on to be
-  painted, once and as it was typed, less any spaces at its end.
+- Proved: the lines of the last picture, joined up, are exactly the message. Inside the sheet's edge,
+  scraps cover each line's room with no gap or overlap. Each line is sent to be painted once, as it
+  was typed, less any spaces at its end.
 - Only tested: the lines do stay inside that edge, every line and every keyboard character is
   painted, ink that's too wide or tall is squeezed into its room, and a line that wraps keeps its
   direction. A message with nothing to see is refused, and one that's too long is refused and not
   cut. No two keyboard characters are painted alike. The guide keeps each line and its direction.
 
 **A clue's words keep every character, and hang with that clue and no other.**
-- Proved: the lines of a clue's picture, joined up, are exactly that clue's words. They're on scraps
-  and handed on to be painted as the message's lines are, and their room is below all of the drawing.
-  Rewording changes only the chosen clue, and redrawing changes no words. Editing one clue moves no
-  viewpoint and no other picture's scraps, and names move nothing.
+- Proved: the lines of a clue's picture, joined up, are exactly that clue's words. As with the message,
+  scraps cover their room and each line is sent to be painted. That room is below the whole drawing.
+- Proved: rewording changes only the chosen clue, and redrawing changes no words. Neither moves a
+  viewpoint or another picture's scraps, and nor do the names. (Adding or removing a clue does.)
 - Only tested: the words keep clear of the arrow, run the way of their first letter and are on the
-  right paper. A drawing that shrinks keeps its shape. The longest are painted letter by letter at 320
-  by 568, where their type is at least 16 pixels. They follow their clue through moves, Undo and Redo.
+  right paper. A drawing that shrinks keeps its shape. The longest words are painted letter by letter
+  at 320 by 568, in type of at least 16 pixels. Words follow their clue through moves, Undo and Redo.
 
 **Nobody is shown a clue's words before finding it.**
-- Proved: what the guide is given to say doesn't depend on the words of a clue that hasn't been found.
+- Proved: what the guide says doesn't depend on the words of a clue that hasn't been found.
 - Only tested: they're in no other text or label, and from the clue's own spot they're painted in
   pieces until it's found.
 
@@ -87,40 +96,39 @@ reaches the canvas, and all handling of input, is only tested. The tests of pain
   go when the window loses the focus.
 
 **No other scraps block a picture.**
-- Proved: no part of another picture's scraps, at their corners or between them, is in a picture's
-  view, out to the greatest depth at which scraps hang. Nor is any of the room kept for a tree or a
-  lamp.
+- Proved: no part of another picture's scraps is in front of a picture, or among its scraps. Nor is any
+  of the space that's kept for a tree or a lamp.
 - Only tested: other scraps, which can be seen behind a picture, dim when it's found. The shapes of
-  foliage, flowers and the hedge stay out of its view. No kind of prop is painted over a full-size
-  message, in those of 150 gardens where it stands closest on either side.
-- Not checked: scraps as they sway, and a trunk or a lamp that's painted only a little past its room.
+  foliage, flowers and the hedge stay out of its view. No kind of scenery is painted over a full-size
+  message, even where it comes closest in 150 gardens.
+- Not checked: scraps as they sway, and a trunk or a lamp that's painted only a little past its space.
   A lamp's glow and the fireflies may cross a picture.
 
 **A picture fits the screen.**
-- Proved: at any zoom, on a canvas of 1 to 100,000 pixels each way, the camera's scale and horizon
-  leave room for a whole sheet.
+- Proved: at any zoom, on a canvas of 1 to 100,000 pixels each way, the camera is set so that a
+  whole sheet fits.
 - Only tested: from its viewpoint, each scrap is then drawn on the canvas. No panel covers its ink, in
   windows from 320 by 320 to 1280 by 1024, though one can overlap the blank edge of its paper. In
   those windows, no control takes the place of *Lead me there* when the message is found.
 
 **The message stays hidden until its turn.**
-- Proved: until it's found, the guide's words don't depend on it. Each tick of a walk finds at most
-  the next picture, and only on that picture's spot.
+- Proved: until it's found, what the guide says doesn't depend on it. Walking finds the pictures one
+  at a time, in order, and each only on its own spot.
 - Only tested: from its own spot, it's painted in pieces until the clues are found. *Edit this garden*
   isn't offered until it's found.
 
 **A shared link rebuilds the same garden.**
-- Proved: a link's code reads back as exactly the message, drawings, words, names and seed that went
-  into it. The compiler checks that the garden is worked out from those alone. A new code ends in a
-  letter or digit. Nothing is taken off the end of an older one, which may end in `-` or `_`.
+- Proved: a link reads back as exactly the message, drawings, words, names and planting that went into
+  it. The compiler checks that the garden is worked out from those alone. A new link ends in a letter
+  or digit, and an older one that ends in `-` or `_` is still read whole.
 - Only tested: a link that has lost any of what it holds, or has a wrong letter that changes that, is
   refused. Any run of `. , ; : ! ? ) ] > ' "` or spaces after it is ignored, plain or percent-encoded.
   Two old links and 24 other gardens still have every scrap in the same place, and one of those links
   is written again letter for letter. Words or names that break their limits are refused.
 
 **Coming back counts only what was found in that very garden.**
-- Proved: a saved bookmark counts for some finds only if it's the SHA-256 hash of that number and this
-  garden's code. A resumed walk has the finds that it's given, and stands on the last one's spot.
+- Proved: finds count only if the tab's saved *bookmark* is the SHA-256 hash of their number and this
+  garden. A walk that's resumed with some finds has just those, and stands on the last one's spot.
 - Only tested: different gardens have different bookmarks, the page saves one at each find and resumes
   from it, and the walker then faces the picture.
 
@@ -132,17 +140,18 @@ reaches the canvas, and all handling of input, is only tested. The tests of pain
   exact guess at them.
 
 **The garden that you get to edit is exactly the one in the link.**
-- Proved: a draft that's made from a garden has just its message, names, clues, words and seed, and
-  its first clue is chosen.
-- Only tested: the button hands over the garden that's being walked, the boxes show it, and *Get the
-  link* gives the same code, even for the fullest garden. It's saved at once, and other tabs follow.
-  No tab's Undo, nor any box's own, brings back the earlier draft.
+- Proved: a draft that's made from a garden has exactly its message, names, clues, words and planting,
+  and its first clue is chosen.
+- Only tested: the button makes that draft from the garden that's being walked, and puts it in the
+  boxes. *Get the link* then gives the same link, even for the fullest garden. It's saved at once, and
+  other tabs follow. Neither *Undo* nor Ctrl+Z brings back the earlier draft, in any tab.
 
 **A link never replaces your draft without your yes.**
-- Proved: *Edit this garden* acts only after a yes, or after finding that the draft is the untouched
+- Proved: *Edit this garden* acts only after a yes, unless the page takes the draft to be the untouched
   sample.
-- Only tested: telling a draft from that sample, after a reload, from another tab and in a browser that
-  can't save. Opening or walking a link changes no draft, and nor do *Cancel*, Escape or Back.
+- Only tested: the page tells your draft from that sample, even after a reload, from another tab or in
+  a browser that can't save. Opening or walking a link changes no draft, and nor do *Cancel*, Escape
+  or Back.
 
 ## What the brief left open
 
