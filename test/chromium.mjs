@@ -140,14 +140,26 @@ class Tab {
     await this.send("Input.insertText", { text });
   }
 
+  crashGraphics() {
+    return this.sendToBrowser("Browser.crashGpuProcess");
+  }
+
   // Restarts the GPU's process, and waits until the browser has given the canvas back.
   async resetGraphics() {
     await this.run(() => {
       window.isRestored = false;
       addEventListener("contextrestored", () => (window.isRestored = true), { capture: true });
     });
-    await this.sendToBrowser("Browser.crashGpuProcess");
+    await this.crashGraphics();
     await until("the canvas is given back", () => this.run(() => window.isRestored));
+  }
+
+  async whileHidden(steps) {
+    const cover = await this.sendToBrowser("Target.createTarget", { url: "about:blank" });
+    await until("the tab is hidden", () => this.run(() => document.hidden));
+    await steps();
+    await this.sendToBrowser("Target.closeTarget", cover);
+    await this.send("Page.bringToFront");
   }
 
   // The window's pixels. They come from a screenshot, since Chromium may take a canvas off the GPU
