@@ -35,10 +35,13 @@ That garden becomes your draft, with its first clue chosen and nothing to undo. 
 and not just the untouched sample, you're asked first. The link itself never changes, so send a new
 one. If the garden is already your draft, the tray has *Back to editing* instead.
 
-    stet run --watch    # serves the page
-    stet test           # needs Node 22.15 or later, and Chromium
+    stet run --watch       # serves the page
+    stet test --scripts    # needs Node 22.15 or later, and Chromium
     stet prove
-    stet release        # writes the site to site/dist
+    stet release           # writes the site to site/dist
+
+    # These take a few minutes, so run them by hand after a change to the painting.
+    stet build && for script in slow/*; do SITE=site/tmp/site $script; done
 
 ## The rules that it keeps
 
@@ -103,6 +106,11 @@ These gaps apply to every rule below:
   message, even where it comes closest in 150 gardens.
 - Not checked: scraps as they sway, and a trunk or a lamp that's painted only a little past its space.
   A lamp's glow and the fireflies may cross a picture.
+
+**A found picture is there in scraps, even after the browser resets its graphics.**
+- Only tested, on an emulated GPU: once the canvas is given back, the walk and the preview look as they
+  would have with no reset, and nothing has to be pressed. That goes for a reset before or after an
+  edit or a find, for several in a row, and for one in a hidden tab.
 
 **A picture fits the screen.**
 - Proved: at any zoom, on a canvas of 1 to 100,000 pixels each way, the camera is set so that a
@@ -192,7 +200,7 @@ These gaps apply to every rule below:
 
 In site/src, rules/ has the model and its claims, with no vars or views. Start at garden.stet and
 sight.stet. cover.stet has only proofs. paint/ draws a garden, maker/ is the sender's screen, and
-walk/ is the recipient's.
+walk/ is the recipient's. The scripts in test/ and slow/ reset Chromium's graphics.
 
 It uses Stet's look, icons, dialog, toasts, tooltips, sortable, undo and gestures. It leaves out
 widgets/shortcuts, which runs a command for each press where walking needs held keys, and

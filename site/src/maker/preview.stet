@@ -35,7 +35,7 @@ pub view Preview(secret: Secret, picture: Int, children: view()) {
     @has_begun = true
     await next_draw()
     canvas = document.element("canvas#preview")
-    scene = Scene(@garden)
+    var scene = Scene(@garden)
     var last_frame: F64? = none
     loop {
       scene.paint(canvas, shot_at(@garden, picture, @clock))

@@ -1,4 +1,4 @@
-// Prints a whole sheet once, out of sight. Each scrap then shows its own part of that print.
+// Prints a whole sheet out of sight. Each scrap then shows its own part of that print.
 import browser
 import ../rules/direction { Direction, direction_of }
 import ../rules/lettering { Line }
@@ -16,7 +16,22 @@ pub fn pixel_of(mark: Mark) -> (F64, F64) {
   )
 }
 
-pub fn print(sheet: Sheet) -> CanvasPattern {
+// The pattern is lost if the browser resets its graphics, and painting with it then spoils the rest
+// of the frame.
+pub type Print {
+  sheet: Sheet,
+  pen: OffscreenCanvasRenderingContext2D,
+  pub readonly pattern: CanvasPattern,
+}
+
+// Each canvas is lost and given back in its own time, so a print has to ask its own. One that has
+// come back is known by its pen, which has forgotten its settings.
+pub fn Print.renew_if_lost(edit self) {
+  is_away = @pen.is_context_lost() catch _ { false }  // Not every browser can say.
+  if is_away or @pen.line_cap != :round { self = print(copy @sheet) }
+}
+
+pub fn print(take sheet: Sheet) -> Print {
   // Every line is printed, once and in order.
   claim print_line.calls.size == sheet.lines.size
   claim before print_line(_, printed, _) { sheet.lines.get(print_line.calls.size) == printed }
@@ -24,15 +39,16 @@ pub fn print(sheet: Sheet) -> CanvasPattern {
   (width, height) = pixel_of(Mark { across: sheet_half_width, up: sheet_bottom })
   canvas = OffscreenCanvas(width, height)
   pen = canvas.get_context("2d") else panic("a new canvas has a 2D context")
+  pen.line_cap = :round  // Even a sheet with no traces needs this, for `renew_if_lost`.
   for traced in sheet.traces { print_trace(pen, traced) }
   for index, line in sheet.lines { print_line(pen, line, direction_of(sheet.lines, index)) }
-  pen.create_pattern(canvas, "no-repeat") else panic("a canvas is always ready to use")
+  pattern = pen.create_pattern(canvas, "no-repeat") else panic("a canvas is always ready to use")
+  Print { sheet, pen, pattern }
 }
 
 fn print_trace(pen: OffscreenCanvasRenderingContext2D, traced: Trace) {
   pen.stroke_style = ink_color
   pen.line_width = F64(ink_width) * pixels_per_unit
-  pen.line_cap = :round
   pen.line_join = :round
   pen.begin_path()
   for index, mark in traced.marks {

@@ -6,7 +6,7 @@ import ../rules/pose { Pose }
 import ./brush { Pen }
 import ./camera { Camera }
 import ./confetti { Hanging, Look }
-import ./ink
+import ./ink { Print }
 import ./lawn
 import ./lights
 import ./props { Prop }
@@ -16,12 +16,7 @@ import ./staging { Shot }
 // A sharper canvas than this costs more time than it's worth.
 const highest_pixel_ratio = 2.0
 
-pub type Scene {
-  grounds: Grounds,
-  props: List<Prop>,
-  scraps: List<Hanging>,
-  prints: List<CanvasPattern>,
-}
+pub type Scene { grounds: Grounds, props: List<Prop>, scraps: List<Hanging>, prints: List<Print> }
 
 type Thing = prop(Int) | scrap(Int)
 
@@ -35,8 +30,9 @@ pub fn Scene.new(garden: Garden) -> Scene {
   Scene { grounds: garden.grounds, props: props.plant(garden.grounds), scraps, prints }
 }
 
-pub fn Scene.paint(self, canvas: HTMLCanvasElement, shot: Shot) {
+pub fn Scene.paint(edit self, canvas: HTMLCanvasElement, shot: Shot) {
   pen = fitted_pen(canvas) else return
+  for edit print in @prints { print.renew_if_lost() }
   camera = Camera(
     shot.pose,
     F64(canvas.client_width),
@@ -101,7 +97,7 @@ fn Scene.paint_by_depth(self, pen: Pen, camera: Camera, looks: [Look], seconds: 
       :prop(index) => @props[index].paint(pen, camera, seconds)
       :scrap(index) => {
         scrap = @scraps[index]
-        scrap.paint(pen, camera, @prints[scrap.picture], looks[scrap.picture], seconds)
+        scrap.paint(pen, camera, @prints[scrap.picture].pattern, looks[scrap.picture], seconds)
       }
     }
   }

@@ -61,7 +61,7 @@ pub view Walk(secret: Secret, is_own: Bool) {
   }
 
   fn play(canvas: HTMLCanvasElement) {
-    scene = Scene(@garden)
+    var scene = Scene(@garden)
     var last_frame: F64? = none
     loop {
       advance(await frames.next(edit last_frame))
