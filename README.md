@@ -35,6 +35,11 @@ That garden becomes your draft, with its first clue chosen and nothing to undo. 
 and not just the untouched sample, you're asked first. The link itself never changes, so send a new
 one. If the garden is already your draft, the tray has *Back to editing* instead.
 
+**To hand over your own phone,** open the link in a new tab. *Back to editing* only comes before the
+message on a walk just begun with *Try the walk*, and not in a new tab or after a pasted address, a
+reload, Back or Forward. The page's bare address and the browser's own Back may still show your draft.
+In the tab where you tried the walk, *Carry on* still has your finds, which may include the message.
+
     stet run --watch       # serves the page
     stet test --scripts    # needs Node 22.15 or later, and Chromium
     stet prove
@@ -53,8 +58,8 @@ These gaps apply to every rule below:
   painted on the canvas is only tested, by reading its pixels.
 - All handling of input is only tested. So is carrying a garden from the boxes to its link, and from
   a link to the walk or the draft, which includes emptying names and words that have nothing to see.
-- Nothing is hidden from someone whose browser has that garden as its draft. *Back to editing* shows
-  them all of it, even from the gate.
+- In a browser that has the garden as its draft, the sender's screen shows all of it. That's at the
+  page's bare address, and a damaged link's page leads there too.
 
 **Every scrap belongs to exactly one picture.**
 - Proved: a picture's scraps are the pieces kept from its sheet, each hung once. From the picture's
@@ -123,7 +128,8 @@ These gaps apply to every rule below:
 - Proved: until it's found, what the guide says doesn't depend on it. Walking finds the pictures one
   at a time, in order, and each only on its own spot.
 - Only tested: from its own spot, it's painted in pieces until the clues are found. *Edit this garden*
-  isn't offered until it's found.
+  isn't offered until it's found. Nor is any other way to the sender's screen, unless the walk was
+  just begun with *Try the walk*.
 
 **A shared link rebuilds the same garden.**
 - Proved: a link reads back as exactly the message, drawings, words, names and planting that went into

@@ -60,8 +60,8 @@ test "an old link that ends in a dash opens, and its draft now gets one that doe
   for it in [code[..], "AQCE_01hcnJ5IG1lLCBKbz8yvbM-", "AQCE_01hcnJ5IG1lLCBKbz8yvbM-."] {
     other = open_slowly("/#{it}")
     other.click("Step into the garden")
-    expect other.is_visible("Back to editing")
     samples.be_led_to(other, "Marry me, Jo?")
+    expect other.is_visible("Back to editing")
     other.close()
   }
 }

@@ -6,6 +6,7 @@ import widgets/toasts
 import widgets/tooltips
 import ../rules/secret { Field, as_sent, character_count, most_characters }
 import ../walk/progress
+import ../walk/trial
 import ./clues { Clues }
 import ./draft
 import ./preview { Preview }
@@ -110,18 +111,21 @@ view Forgetting() {
 view Sending() {
   var is_sharing = false
 
+  fn try_walk(event: PointerEvent) {
+    draft.save()
+    progress.forget(draft.secret)
+
+    // With one of these held, the browser takes the link elsewhere, such as to a new tab.
+    if event.ctrl or event.meta or event.shift or event.alt { return }
+    event.prevent_default()
+    trial.begin(draft.code)
+  }
+
   <footer>
     if draft.secret.problem() is some(problem) {
       <p class="alert warning" role="alert">{problem.advice()}</p>
     } else {
-      <a
-        class="button"
-        href="#{draft.code}"
-        on.click={
-          draft.save()
-          progress.forget(draft.secret)
-        }
-      >
+      <a class="button" href="#{draft.code}" on.click={try_walk(event)}>
         <Icon name={icons.footprints}/>"Try the walk"
       </a>
       <button

@@ -42,7 +42,7 @@ test "a draft outlasts a trial walk and a reload" {
   tab.click("Try the walk")
   tab.reload()
   tab.click("Step into the garden")
-  tab.click("Back to editing")
+  tab.back()
   expect tab.value("Your message") == "Tea?" and shared_secret(tab) == before
 }
 

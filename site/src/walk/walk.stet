@@ -20,6 +20,7 @@ import ./chime
 import ./keys
 import ./progress
 import ./scroller { Scroller }
+import ./trial
 
 // A drag from the top of the screen to the bottom walks this many centimeters.
 const full_drag = 900.0
@@ -29,7 +30,7 @@ const centimeters_per_wheel_pixel = 0.4
 // Names that have more characters than this between them are set in smaller type.
 const short_names = 14
 
-// `is_own` is true for a sender who is trying out their draft.
+// `is_own` is true if the garden is this browser's draft.
 pub view Walk(secret: Secret, is_own: Bool) {
   live garden = grow(secret)
   var hunt = Hunt(@garden)
@@ -147,12 +148,13 @@ pub view Walk(secret: Secret, is_own: Bool) {
         >
           <Icon name={if chime.is_on { icons.volume_2 } else { icons.volume_x }}/>
         </button>
-        if is_own {
+        // The sender's screen gives away the message and the clues' words.
+        has_found_all = @hunt.goal(@garden) is none
+        if is_own and (has_found_all or trial.is_on) {
           <a class="back button ghost" href="#" aria-label="Back to editing">
             <Icon name={icons.pencil}/><span>"Back to editing"</span>
           </a>
-        } else if @hunt.goal(@garden) is none {
-          // Any sooner, the sender's screen would give away the message and the clues' words.
+        } else if has_found_all {
           <button class="back ghost" aria-label="Edit this garden" on.click={await edit_garden()}>
             <Icon name={icons.pencil}/><span>"Edit this garden"</span>
           </button>

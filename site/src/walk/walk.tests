@@ -368,7 +368,8 @@ test "a sender can carry on after a reload, but each Try the walk starts at the 
     expect_fresh_start(tab, secret)
     be_led_to(tab, "Clue 1 of 3")
     tab.reload()
-    for control in ["Carry on", "Back to editing"] { tab.click(control) }
+    tab.click("Carry on")
+    tab.back()
   }
 }
 
