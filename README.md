@@ -16,6 +16,8 @@ A clue may have a drawing, one line of up to 40 characters, or both. Its words h
 drawing and the arrow, on the paper of the first stroke, or on rose. *To* and *From* take up to 24
 characters each, and head the welcome. A box with nothing to see in it counts as empty. Too much is
 never cut, but can't be sent. *Undo* covers the clues and their words, and not the message or names.
+Ctrl+Z is *Undo* and Ctrl+Shift+Z is *Redo*, with Command on a Mac. Inside a box, they're the
+browser's own undo of typing.
 
 Your draft is kept in your browser until you choose *Forget this garden*, which asks first, and then
 brings back the sample in every tab. Links that you've copied still work, and the browser's own
@@ -167,6 +169,10 @@ These gaps apply to every rule below:
   a browser that can't save. Opening or walking a link changes no draft, and nor do *Cancel*, Escape
   or Back.
 
+**Outside the boxes, no undo changes the message or names.**
+- Only tested: there the keys do just what *Undo* and *Redo* do, and with a dialog open they do
+  nothing. Nor does the browser's own Ctrl+Y reach the message.
+
 ## What the brief left open
 
 - *Edit this garden* only appears once the message is found. The sender's screen shows the message and
@@ -181,6 +187,7 @@ These gaps apply to every rule below:
 - On the scraps and in the guide, each line that's typed runs the way of its first letter, as it does
   in the box. What's too tall for the guide scrolls there, and it then says *Scroll for more*.
 - A clue with only words is shown in the row and the tray by their first few letters, on rose paper.
+- A stroke takes the cursor out of its box, even if it's drawn with a finger.
 - A run of typing is one step of *Undo* until the box is left, or anything else is done to the clues.
 - Words that can't be sent are "…" in the preview, as such a message is.
 - The welcome leaves out spaces at either end of a name, though the link keeps them.
@@ -208,6 +215,6 @@ In site/src, rules/ has the model and its claims, with no vars or views. Start a
 sight.stet. cover.stet has only proofs. paint/ draws a garden, maker/ is the sender's screen, and
 walk/ is the recipient's. The scripts in test/ and slow/ reset Chromium's graphics.
 
-It uses Stet's look, icons, dialog, toasts, tooltips, sortable, undo and gestures. It leaves out
-widgets/shortcuts, which runs a command for each press where walking needs held keys, and
-widgets/tabs, since the row of clues has to be sortable.
+It uses Stet's look, icons, dialog, toasts, tooltips, shortcuts, sortable, undo and gestures. The walk
+leaves out widgets/shortcuts, which runs a command for each press where walking needs held keys. The
+row of clues leaves out widgets/tabs, since it has to be sortable.

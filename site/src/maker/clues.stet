@@ -10,6 +10,7 @@ import ../rules/secret {
 import ../rules/stamps { Stamp }
 import ./draft
 import ./pad { Pad }
+import ./undoing
 
 pub view Clues(...section) {
   var paper = Paper.rose
@@ -73,6 +74,7 @@ fn name_of(card: Card) -> Text {
 }
 
 fn add_stroke(stroke: Stroke) {
+  undoing.leave_box()  // A mouse has done so already, but a finger hasn't.
   if not draft.add_stroke(stroke) {
     toasts.show("This clue is out of ink. Undo a line to get some back.", kind: :warning)
   }

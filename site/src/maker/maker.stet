@@ -10,13 +10,29 @@ import ../walk/trial
 import ./clues { Clues }
 import ./draft
 import ./preview { Preview }
+import ./undoing
 
 pub view Maker() {
   // The preview shows whichever was touched last: the message, or the chosen clue.
   var is_on_clues = false
   live clue_shown = if @is_on_clues { draft.board.position() } else { none }
 
-  <main class="maker dark">
+  // As with the buttons, the preview turns to the clue.
+  fn press_key(event: KeyEvent) {
+    match undoing.step_for(event) {
+      some(:back) if draft.can_undo => draft.step_back()
+      some(:forward) if draft.can_redo => draft.step_forward()
+      else => return
+    }
+
+    @is_on_clues = true
+  }
+
+  <main
+    class="maker dark"
+    on.keydown={press_key(event)}
+    on.mount={undoing.confine_to_boxes(element)}
+  >
     <div class="panel">
       <header>
         <h1>"Stand Exactly Here"</h1>

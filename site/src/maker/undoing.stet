@@ -1,0 +1,34 @@
+// The keys for Undo and Redo. In a box, they're left to the browser's own undo.
+import browser
+import widgets/shortcuts { Command }
+
+pub type Step = back | forward
+
+// These are listed even with nothing to undo, so that the browser never acts on them.
+const commands: List<Command<Step>> = [
+  Command { id: :back, label: "Undo", keys: "mod+z" },
+  Command { id: :forward, label: "Redo", keys: "mod+shift+z" },
+]
+
+var listener = shortcuts.Listener()
+
+pub fn step_for(event: KeyEvent) -> Step? {
+  if document.query_selector("dialog[open]") is not none { return none }
+  @listener.press(event, commands)
+}
+
+fn box_with_cursor() -> Element? { document.query_selector(":read-write:focus") }
+
+// Wherever the focus is, the browser's own undo would change the box that was typed in last. Other
+// keys and its menus lead to it too.
+pub fn confine_to_boxes(screen: HTMLElement) {
+  screen.on_beforeinput(event => {
+    if event.input_type.starts_with("history") and box_with_cursor() is none {
+      event.prevent_default()
+    }
+  })
+}
+
+pub fn leave_box() {
+  if box_with_cursor() is some(box) { box.blur() }
+}
