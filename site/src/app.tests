@@ -4,7 +4,7 @@ import ./rules/bookmark
 import ./rules/garden { grow }
 import ./rules/secret { Clue, Dot, Drawing, Secret, Stroke }
 import ./rules/sheet { Sheet }
-import ./samples { open_slowly, proposal, question_code }
+import ./samples { open_slowly, proposal, question_code, typo_code }
 
 with test_tabs
 
@@ -47,6 +47,26 @@ test "a link opens with the end of a sentence after it, but not with a letter mo
     other.click("Step into the garden")
     samples.be_led_to(other, "Will you marry me?")
     other.close()
+  }
+}
+
+// Each is opened afresh, so that the last one's garden can't pass for it.
+fn heading_for(tab: BrowserTab, fragment: Str) -> Text {
+  tab.visit("/#{fragment}")
+  tab.reload()
+  tab.texts(css("h1")).join("")
+}
+
+test "a link opens with a phone's quotes or any other marks after it" {
+  set_time_limit(180s)
+  tab = open_slowly("/")
+  for ending in ["”", "’", "…", "。", "*", "»", "💍", "%E2%80%9D", "”).", "\u{A0}"] {
+    expect (ending, heading_for(tab, typo_code + ending)) == (ending, "A message for Sam, from Jo")
+  }
+
+  cut = typo_code[..typo_code.size - 1]
+  for fragment in ["{typo_code}x", "{typo_code}”x", "{cut}", "{cut}”"] {
+    expect heading_for(tab, fragment) == "This link has lost some scraps"
   }
 }
 

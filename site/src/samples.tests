@@ -13,6 +13,10 @@ pub const signed_code = "AQBN_01hcnJ5IG1lClNhbU258Mg"
 pub const house_and_star_code =
   "AQBNAygoeMjIKMhuKG7IyP3-BHi0FNw8eBTSWlrSFP3-_1dpbGwgeW91IG1hcnJ5IG1lP8Igi8Y"
 
+// It's to Sam from Jo. Its clues are a house with "Our first flat", and just "Nearly there".
+pub const typo_code = "AlNhbf5Kb_5PdXIgZmlyc3QgZmxhdP5OZWFybHkgdGhlcmX-_wEATQMoKHjIyCjIbihuyMj9_v7_"
+  + "V2lsbCB5b3UgbWFyeSBtZT_fTTvE"
+
 pub fn proposal() -> Secret {
   Secret { seed: 14, clues: [Stamp.house.clue(), Stamp.ring.clue()], message: "Zoë, marry me? 💍" }
 }

@@ -3,13 +3,9 @@ import test_tabs { BrowserTab, TabStorageArea, becomes_true, css, wait }
 import ../rules/bookmark
 import ../rules/link
 import ../rules/secret { Clue, Dot, Drawing, Paper, Secret, Stroke }
-import ../samples { be_led_to, heading, open_slowly, shared_secret }
+import ../samples { be_led_to, heading, open_slowly, shared_secret, typo_code }
 
 with test_tabs
-
-// It's to Sam from Jo. Its clues are a house with "Our first flat", and just "Nearly there".
-const typo_code = "AlNhbf5Kb_5PdXIgZmlyc3QgZmxhdP5OZWFybHkgdGhlcmX-_wEATQMoKHjIyCjIbihuyMj9_v7_"
-  + "V2lsbCB5b3UgbWFyeSBtZT_fTTvE"
 
 const mended_code = "AlNhbf5Kb_5PdXIgZmlyc3QgZmxhdP5OZWFybHkgdGhlcmX-_wEATQMoKHjIyCjIbihuyMj9_v7_"
   + "V2lsbCB5b3UgbWFycnkgbWU_gE-w3Q"
