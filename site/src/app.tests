@@ -70,6 +70,19 @@ test "a link opens with a phone's quotes or any other marks after it" {
   }
 }
 
+test "an ending is ignored even if its percent escapes are cut short, or aren't UTF-8" {
+  set_time_limit(180s)
+  tab = open_slowly("/")
+  for ending in ["%", "”%", "%E2%80", "%A0", "%ff%2e", "%00", "#", "/", "%25", "?!%0D%0A"] {
+    expect (ending, heading_for(tab, typo_code + ending)) == (ending, "A message for Sam, from Jo")
+  }
+
+  for ending in ["%41", "%2D", "%2", "%zz", "%252E", "%FF%41"] {
+    expect (ending, heading_for(tab, typo_code + ending))
+      == (ending, "This link has lost some scraps")
+  }
+}
+
 test "an old link that ends in a dash opens, and its draft now gets one that doesn't" {
   set_time_limit(180s)
   secret = Secret { seed: 132, clues: [], message: "Marry me, Jo?" }

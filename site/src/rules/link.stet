@@ -44,6 +44,21 @@ pub fn decode(fragment: Str) -> Secret? {
 
 pub fn code_in(fragment: Str) -> Str { fragment.trim_end_chars(sentence_marks) }
 
+// Whatever follows a code, it isn't called damaged. It opens the same garden, unless base64's own
+// marks could be read as more of it.
+pub proof fn endings_are_ignored(code: Str, fragment: Str) {
+  require fragment.starts_with(code)
+
+  spec ending = fragment.bytes[code.size..]
+
+  require every byte in code.bytes { byte is 'A'..='Z' | 'a'..='z' | '0'..='9' | '-' | '_' }
+  require every byte in ending { byte is not 'A'..='Z' | 'a'..='z' | '0'..='9' | '-' | '_' }
+
+  claim if decode(code) is not none { decode(fragment) is not none }
+  claim decode(fragment) == decode(code)
+    or ending.any(byte => byte is '+' | '/' | '=' | '\r' | '\n')
+}
+
 fn needs_stopper(code: Str) -> Bool { code.bytes.last() is some('-' | '_') }
 
 fn code_of(bytes: [u8]) -> Text {

@@ -13,18 +13,20 @@ test "a secret comes back from its code" (secret: Secret) {
 // Links used to be written like this, and some of those end in a dash or an underscore.
 fn bare_code(secret: Secret) -> Text { codec.base64_url(sealed(secret_bytes(secret))) }
 
-const marks = ".,;:!?)]>'\" "
+const alphabet = "ABCDEFGHIJKLMNOPQRSTUVWXYZabcdefghijklmnopqrstuvwxyz0123456789-_"
 
-test "any run of a sentence's marks after a code is ignored" (secret: Secret, picks: List<u8>) {
-  ending = picks.map(pick => "{Char(marks[pick % marks.size])}").join("")
-  for code in [encode(secret), bare_code(secret)] { expect decode(code + ending) == secret }
+test "any run of other characters after a code is ignored" (secret: Secret, text: Text) {
+  others = text.chars.list().map(it => "{it}").filter(it => not alphabet.contains(it))
+  for code in [encode(secret), bare_code(secret)] {
+    expect decode(code + others.join("")) == secret
+  }
 }
 
-test "nothing else is ignored after a code, and nor is a mark before its end" {
+test "no letter of a code is ignored after one, and nor is any mark before its end" {
   code = encode(Secret { seed: 77, clues: [], message: "Will you marry me?" })
   for byte in 32..127 {
     extra = Char(u8(byte))
-    is_ignored = marks.has(u8(byte)) or extra == '='  // That's base64's own padding.
+    is_ignored = not alphabet.has(u8(byte))
     expect (extra, decode("{code}{extra}") is not none) == (extra, is_ignored)
     for at in 0..code.size { expect decode("{code[..at]}{extra}{code[at..]}") is none }
   }
