@@ -137,8 +137,11 @@ These gaps apply to every rule below:
 - Proved: a link reads back as exactly the message, drawings, words, names and planting that went into
   it. The compiler checks that the garden is worked out from those alone. A new link ends in a letter
   or digit, and an older one that ends in `-` or `_` is still read whole.
+- Proved: a code holds only A to Z, a to z, 0 to 9, `-` and `_`, and no run of other characters after
+  it stops it being read. It gives the same garden, if that run has no `+`, `/`, `=` or line break.
+  Any link that was read when only plain punctuation was ignored is still read the same.
 - Only tested: a link that has lost any of what it holds, or has a wrong letter that changes that, is
-  refused. Any run of `. , ; : ! ? ) ] > ' "` or spaces after it is ignored, plain or percent-encoded.
+  refused. Those four marks are ignored after it too, and so is an ending that's percent-encoded.
   Two old links and 24 other gardens still have every scrap in the same place, and one of those links
   is written again letter for letter. Words or names that break their limits are refused.
 
@@ -193,6 +196,9 @@ These gaps apply to every rule below:
 - The welcome leaves out spaces at either end of a name, though the link keeps them.
 - A garden with no words or names has the link that it had before there were any. A link whose words
   or names are too long, or have a line break, is refused as damaged.
+- A code that has been respelled with `+` and `/` for `-` and `_` has always opened. So either of those
+  at the end is first tried as part of the code, and only then ignored.
+- A `#` that's followed only by characters that no code holds counts as the bare address.
 - A link isn't encrypted. Anyone who has it can walk the garden, or decode it.
 - A clue holds 300 points, counted after its lines are thinned, so that links stay short.
 - If a device asks for less motion, the breeze, the lights and the preview's camera hold still.

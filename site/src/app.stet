@@ -21,8 +21,9 @@ claim before draft.adopt(_) {
 claim never uses draft.replace_with except [draft.adopt, draft.load, draft.forget]
 
 view Page() {
-  live code = link.code_in(router.fragment())
-  live shared = link.decode(@code)
+  live fragment = link.fragment_of(router.url)
+  live code = link.code_in(@fragment).utf8_lossy()
+  live shared = link.decode(@fragment)
 
   if @code.is_empty() {
     <Maker/>

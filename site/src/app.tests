@@ -11,7 +11,7 @@ with test_tabs
 test "a link that's cut short, or that holds no message, says so" {
   code = link.encode(proposal())
   blank = link.encode(Secret { ..proposal(), message: " " })
-  tab = open_slowly("/#{each(code[..code.size - 3], blank[..], "%%%")}")
+  tab = open_slowly("/#{each(code[..code.size - 3], blank[..], "%%%x")}")
   expect tab.is_visible("This link has lost some scraps") and tab.count(css("canvas")) == 0
 }
 
@@ -81,6 +81,12 @@ test "an ending is ignored even if its percent escapes are cut short, or aren't 
     expect (ending, heading_for(tab, typo_code + ending))
       == (ending, "This link has lost some scraps")
   }
+}
+
+test "an address with marks after it and no code is the bare address" {
+  set_time_limit(180s)
+  tab = open_slowly("/")
+  for marks in [".", "”", "%%%"] { expect heading_for(tab, marks) == "Stand Exactly Here" }
 }
 
 test "an old link that ends in a dash opens, and its draft now gets one that doesn't" {

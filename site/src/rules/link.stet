@@ -26,9 +26,6 @@ const texts_end: u8 = 255
 // group of four, and no base64 is one longer than that, so it can't be taken for data.
 const stopper = "0"
 
-// These may follow a link that's in a sentence, and are never part of a code.
-const sentence_marks = ascii_set(".,;:!?)]>'\" ")
-
 pub fn encode(secret: Secret) -> Text {
   claim decode(result) == some(secret)
   claim result.bytes.last() is some('a'..='z' | 'A'..='Z' | '0'..='9')
@@ -37,21 +34,41 @@ pub fn encode(secret: Secret) -> Text {
 }
 
 // Returns none for a code that was cut short or altered on its way.
-pub fn decode(fragment: Str) -> Secret? {
-  bytes = try bytes_of(code_in(fragment))
+pub fn decode(fragment: [u8]) -> Secret? {
+  // A code that has been respelled in ordinary base64 opens too, and may end in a + or a /.
+  if read_code(up_to_last(fragment, is_in_any_base64)) is some(secret) { return secret }
+  read_code(code_in(fragment))
+}
+
+// What follows the #. One bad percent escape, as in "”%", doesn't stop the others being decoded.
+pub fn fragment_of(address: Str) -> List<u8> {
+  (address.cut('#').1 else "").percent_decode_lenient()
+}
+
+// A link that's in a sentence may be followed by anything that a code doesn't hold.
+pub fn code_in(fragment: [u8]) -> [u8] { up_to_last(fragment, is_in_codes) }
+
+fn is_in_codes(byte: u8) -> Bool { byte is 'A'..='Z' | 'a'..='z' | '0'..='9' | '-' | '_' }
+
+fn is_in_any_base64(byte: u8) -> Bool { is_in_codes(byte) or byte is '+' | '/' | '=' | '\r' | '\n' }
+
+fn up_to_last(bytes: [u8], is_kept: fn(u8) -> Bool) -> [u8] {
+  bytes[..1 + (bytes.find_last_where(is_kept) else -1)]
+}
+
+fn read_code(code: [u8]) -> Secret? {
+  bytes = try bytes_of(code)
   read_secret(try unsealed(bytes))
 }
 
-pub fn code_in(fragment: Str) -> Str { fragment.trim_end_chars(sentence_marks) }
-
 // Whatever follows a code, it isn't called damaged. It opens the same garden, unless base64's own
 // marks could be read as more of it.
-pub proof fn endings_are_ignored(code: Str, fragment: Str) {
+pub proof fn endings_are_ignored(code: [u8], fragment: [u8]) {
   require fragment.starts_with(code)
 
-  spec ending = fragment.bytes[code.size..]
+  spec ending = fragment[code.size..]
 
-  require every byte in code.bytes { byte is 'A'..='Z' | 'a'..='z' | '0'..='9' | '-' | '_' }
+  require every byte in code { byte is 'A'..='Z' | 'a'..='z' | '0'..='9' | '-' | '_' }
   require every byte in ending { byte is not 'A'..='Z' | 'a'..='z' | '0'..='9' | '-' | '_' }
 
   claim if decode(code) is not none { decode(fragment) is not none }
@@ -59,10 +76,16 @@ pub proof fn endings_are_ignored(code: Str, fragment: Str) {
     or ending.any(byte => byte is '+' | '/' | '=' | '\r' | '\n')
 }
 
-fn needs_stopper(code: Str) -> Bool { code.bytes.last() is some('-' | '_') }
+// Once only these marks were ignored. Each link that opened then still opens the same garden.
+pub proof fn old_links_open_the_same_garden(fragment: Str) {
+  spec code = fragment.trim_end_chars(ascii_set(".,;:!?)]>'\" "))
+  claim if read_code(code) is some(secret) { decode(fragment) == some(secret) }
+}
+
+fn needs_stopper(code: [u8]) -> Bool { code.last() is some('-' | '_') }
 
 fn code_of(bytes: [u8]) -> Text {
-  claim code_in(result) == result, bytes_of(result) == some(bytes)
+  claim result.bytes.all(is_in_codes), bytes_of(result) == some(bytes)
 
   bare = codec.base64_url(bytes)
   if not needs_stopper(bare) { return bare }
@@ -78,7 +101,7 @@ proof fn one_over_is_not_base64(code: [u8]) {
   claim not codec.is_base64(code)
 }
 
-fn bytes_of(code: Str) -> List<u8>? {
+fn bytes_of(code: [u8]) -> List<u8>? {
   if codec.from_base64(code) is some(bytes) { return bytes }
   bare = try code.strip_suffix(stopper)
   if needs_stopper(bare) { codec.from_base64(bare) } else { none }
@@ -87,7 +110,7 @@ fn bytes_of(code: Str) -> List<u8>? {
 // Links were first sent as plain base64. Nothing is ever taken off the end of one.
 pub proof fn plain_codes_are_read_whole(code: Str) {
   require codec.from_base64(code) is not none
-  claim bytes_of(code_in(code)) == codec.from_base64(code)
+  claim bytes_of(up_to_last(code, is_in_any_base64)) == codec.from_base64(code)
 }
 
 fn sealed(body: [u8]) -> List<u8> {

@@ -47,6 +47,18 @@ test "however a code's bytes end, it ends in a letter or digit, and damage never
   }
 }
 
+test "a code that has been respelled in ordinary base64 still opens, even if it ends in + or /" {
+  var last_letters = Set<u8>()
+  for seed in 0..300 {
+    secret = Secret { seed: u16(seed), clues: [], message: "Marry me, Jo?" }
+    code = bare_code(secret).replace("-", "+").replace("_", "/")
+    last_letters.add(code[code.size - 1])
+    for ending in ["", ").", "\r\n", "”"] { expect decode(code + ending) == secret }
+  }
+
+  expect last_letters.has('+') and last_letters.has('/')
+}
+
 test "a code that's cut short is refused, and never gives part of a message" {
   code = encode(each(sample(), worded_sample()))
   for size in 0..code.size { expect decode(code[..size]) is none }
