@@ -40,3 +40,56 @@ test "at the bottom of the page, two taps on one point of the screen make dots i
   tab.click("Undo")
   expect pad_box(tab) == before and tab.is_visible("Get the link")
 }
+
+// Draws across the middle of as much of the pad as shows. A step that named the pad would first
+// scroll to it.
+fn draw_in_sight(tab: BrowserTab) {
+  (pad, footer) = (pad_box(tab), tab.bounding_box(css(".panel > footer")))
+  middle = (max(pad.y, 0.0) + min(pad.y + pad.height, footer.y)) / 2.0
+  y = middle - tab.bounding_box(css("main")).y
+  tab.finger_down(css("main"), pad.x + 20.0, y)
+  tab.finger_move(css("main"), pad.x + 100.0, y)
+  expect pad_box(tab) == pad
+  tab.finger_up()
+}
+
+test "in any window, however far it's scrolled, nothing that's done to a drawing moves the pad" {
+  set_time_limit(360s)
+  (width, height) =
+    each((320, 568), (390, 700), (568, 320), (768, 1024), (820, 400), (1280, 800), (1280, 850))
+  tab = open_with_blank_clue(width, height)
+  for from_bottom in [0.0, 10.0, 100.0] {
+    scroll(tab, 5000.0)
+    scroll(tab, -from_bottom)
+    before = pad_box(tab)
+    for (step, is_blank) in [
+      ("draw", false),
+      ("ctrl+z", true),
+      ("ctrl+shift+z", false),
+      ("Clear the pad", true),
+      ("Undo", false),
+      ("Redo", true),
+    ] {
+      // A click would scroll to its button first.
+      match step {
+        "draw" => draw_in_sight(tab)
+        "ctrl+z" | "ctrl+shift+z" => tab.press(step)
+        else => tab.fire_event(step, "click")
+      }
+
+      expect (from_bottom, step, pad_box(tab)) == (from_bottom, step, before)
+      expect (tab.texts(css(".alert")) == blank_advice) == is_blank
+    }
+  }
+}
+
+test "in any window, the warning is whole, and the end of the page can be scrolled clear of it" {
+  set_time_limit(180s)
+  tab = open_with_blank_clue(320, 568)
+  for (width, height) in [(320, 568), (568, 320), (820, 400), (1280, 800)] {
+    tab.resize(width, height)
+    scroll(tab, 5000.0)
+    (alert, last) = (tab.bounding_box(css(".alert")), tab.bounding_box(css(".forgetting")))
+    expect last.y + last.height <= alert.y and alert.y + alert.height <= F64(height)
+  }
+}
