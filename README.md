@@ -176,6 +176,10 @@ These gaps apply to every rule below:
 - Only tested: there the keys do just what *Undo* and *Redo* do, and with a dialog open they do
   nothing. Nor does the browser's own Ctrl+Y reach the message.
 
+**The pad holds still.**
+- Only tested: it keeps its place and size through a stroke, *Clear the pad*, *Undo* and *Redo*, however
+  far the page is scrolled, while the warning about a blank clue comes and goes.
+
 ## What the brief left open
 
 - *Edit this garden* only appears once the message is found. The sender's screen shows the message and
@@ -213,6 +217,8 @@ These gaps apply to every rule below:
   garden* does. A browser that's killed can lose a minute of saves.
 - The longest links are about 10,000 characters, or more with joined emoji such as 👩‍❤️‍👨. Some chat
   apps may cut them short.
+- With the browser's type at twice its size on a narrow phone, a warning covers part of the row that
+  has *Forget this garden*.
 - On a phone, the preview has usually scrolled out of sight by the time you reach a clue's words.
 
 ## The code

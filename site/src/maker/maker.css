@@ -27,16 +27,22 @@ textarea {
 .forgetting small { color: var(--soft); }
 .forgetting button { flex: none; }
 
+/* Its height is fixed, or a warning that came or went would change the page's length and move the
+   pad. One that's too tall reaches up into the gap above. */
 .panel > footer {
   position: sticky;
   bottom: 0;
   display: flex;
+  flex: none;
+  align-items: flex-end;
   gap: 0.6rem;
+  height: 4.25rem;
   margin-top: auto;
   padding-block: 0.5rem 1rem;
   background: var(--background);
 }
 .panel > footer > :not(dialog) { flex: 1; min-height: 2.75rem; }
+.panel > footer > .alert { align-items: center; padding-block: 0.25rem; }
 
 /* Whatever takes the focus is scrolled clear of the footer. */
 .panel :global(section *) { scroll-margin-bottom: 5.5rem; }
