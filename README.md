@@ -139,9 +139,9 @@ These gaps apply to every rule below:
   or digit, and an older one that ends in `-` or `_` is still read whole.
 - Proved: a code holds only A to Z, a to z, 0 to 9, `-` and `_`, and no run of other characters after
   it stops it being read. It gives the same garden, if that run has no `+`, `/`, `=` or line break.
-  Any link that was read when only plain punctuation was ignored is still read the same.
+  A link that can be read with just plain punctuation taken off its end opens that same garden.
 - Only tested: a link that has lost any of what it holds, or has a wrong letter that changes that, is
-  refused. Those four marks are ignored after it too, and so is an ending that's percent-encoded.
+  refused. An ending is ignored with those four in it too, or if it's percent-encoded.
   Two old links and 24 other gardens still have every scrap in the same place, and one of those links
   is written again letter for letter. Words or names that break their limits are refused.
 
