@@ -213,12 +213,17 @@ These gaps apply to every rule below:
 - *Replant* can't be undone.
 - Tabs share one draft. An edit in a second tab clears the first's Undo, and takes it back to clue 1.
   If the browser can't save, each tab has its own draft, which has to be forgotten there.
-- A draft that can't be read gives way to the sample, and the next edit saves over it, as *Edit this
-  garden* does. A browser that's killed can lose a minute of saves.
+- A damaged draft gives way to the sample with no notice, and the next edit saves over it, as *Edit
+  this garden* does. A browser that's killed can lose a minute of saves.
+- After a link is edited, changed and forgotten, Back and *Carry on* can show its old message.
+- At 568 by 320, a slow second tap on *Replace it* can land on *Replant*.
+- A long word, or words joined by no-break spaces, can break with no hyphen.
 - The longest links are about 10,000 characters, or more with joined emoji such as 👩‍❤️‍👨. Some chat
   apps may cut them short.
-- With the browser's type at twice its size on a narrow phone, a warning covers part of the row that
-  has *Forget this garden*.
+- Larger type can hide buttons. At twice its size on a narrow phone, a warning covers part of the row
+  that has *Forget this garden*.
+- On a phone, the notice that saving failed covers *Get the link* until it's dismissed.
+- In forced colors, the papers can't be told apart.
 - On a phone, the preview has usually scrolled out of sight by the time you reach a clue's words.
 
 ## The code
