@@ -45,7 +45,7 @@ function play(take, look) {
   return withBrowser(async (openTab) => {
     const tab = await openTab();
     await tab.visit();
-    await tab.run((code) => localStorage.setItem("draft", JSON.stringify(code)), typoCode);
+    await tab.storeDraft(typoCode);
     await tab.visit();
     for (const [index, [step, words]] of steps.entries()) {
       await take(tab, () => step(tab));

@@ -135,6 +135,18 @@ class Tab {
     return until(`"${label}" can be chosen`, () => this.run(press, label));
   }
 
+  storeDraft(code) {
+    return this.run((code) => localStorage.setItem("draft", JSON.stringify(code)), code);
+  }
+
+  storedDraft() {
+    return this.run(() => localStorage.getItem("draft"));
+  }
+
+  message() {
+    return this.run(() => document.querySelector("textarea").value);
+  }
+
   async typeMessage(text) {
     await this.run(() => document.querySelector("textarea").select());
     await this.send("Input.insertText", { text });

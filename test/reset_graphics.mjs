@@ -5,7 +5,7 @@ import { typoCode, withBrowser } from "./chromium.mjs";
 
 await withBrowser(async (openTab) => {
   const tab = await openTab();
-  const draft = () => tab.run(() => [document.querySelector("textarea").value, localStorage.draft]);
+  const draft = async () => [await tab.message(), await tab.storedDraft()];
   await tab.visit();
   await tab.typeMessage("Tea at four?");
   const [picture, before] = [await tab.settledPicture(), await draft()];

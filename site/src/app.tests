@@ -1,10 +1,12 @@
 import test_tabs { BoundingBox, BrowserTab, css }
+import ./driving {
+  be_led_to, be_led_to_message, enter, open_slowly, shared_code, store_draft, store_finds,
+}
 import ./pixels { Screen }
-import ./rules/bookmark
 import ./rules/garden { grow }
 import ./rules/secret { Clue, Dot, Drawing, Secret, Stroke }
 import ./rules/sheet { Sheet }
-import ./samples { open_slowly, proposal, question_code, typo_code }
+import ./samples { proposal, question_code, typo_code }
 
 with test_tabs
 
@@ -45,7 +47,7 @@ test "a link opens with the end of a sentence after it, but not with a letter mo
   for ending in [".", ").", "!", "%20", "%22%3e%2C"] {
     other = open_slowly("/#{question_code}{ending}")
     other.click("Step into the garden")
-    samples.be_led_to(other, "Will you marry me?")
+    be_led_to(other, "Will you marry me?")
     other.close()
   }
 }
@@ -93,13 +95,12 @@ test "an old link that ends in a dash opens, and its draft now gets one that doe
   set_time_limit(180s)
   secret = Secret { seed: 132, clues: [], message: "Marry me, Jo?" }
   tab = open_as_draft(secret)
-  tab.click("Get the link")
-  code = tab.value("Link to your garden").cut('#').1 else ""
+  code = shared_code(tab)
   expect code[code.size - 1] is 'a'..='z' | 'A'..='Z' | '0'..='9'
   for it in [code[..], "AQCE_01hcnJ5IG1lLCBKbz8yvbM-", "AQCE_01hcnJ5IG1lLCBKbz8yvbM-."] {
     other = open_slowly("/#{it}")
     other.click("Step into the garden")
-    samples.be_led_to(other, "Marry me, Jo?")
+    be_led_to(other, "Marry me, Jo?")
     expect other.is_visible("Back to editing")
     other.close()
   }
@@ -107,8 +108,8 @@ test "an old link that ends in a dash opens, and its draft now gets one that doe
 
 test "a second link in the same tab starts a new walk" {
   set_time_limit(180s)
-  tab = samples.enter(Secret { seed: 2, clues: [], message: "Tea?" })
-  samples.be_led_to(tab, "Tea?")
+  tab = enter(Secret { seed: 2, clues: [], message: "Tea?" })
+  be_led_to(tab, "Tea?")
   tab.visit("/#{link.encode(proposal())}")
   expect tab.has_text(css("dialog"), "from 3 spots") and not tab.screen().contains("Tea?")
 }
@@ -137,7 +138,7 @@ fn largest_secret() -> Secret {
 
 fn open_as_draft(secret: Secret) -> BrowserTab {
   tab = open_slowly("/")
-  tab.store(:local, "draft", "\"{link.encode(secret)}\"")
+  store_draft(tab, secret)
   tab
 }
 
@@ -181,17 +182,16 @@ test "in a window of any shape, nothing covers a picture on a walk" {
   tab = open_as_draft(largest_secret())
   pictures = grow(largest_secret()).pictures
   for control in ["Try the walk", "Step into the garden"] { tab.click(control) }
-  for clue in 1..=5 { samples.be_led_to(tab, "Clue {clue} of 5") }
+  for clue in 1..=5 { be_led_to(tab, "Clue {clue} of 5") }
   expect_clear_in_any_window(tab, Sheet { traces: pictures.flat_map(it => it.sheet.traces) })
-  tab.click("Lead me there")
-  expect test_tabs.becomes_true(25s, () => tab.is_visible("You’re standing exactly here."))
+  be_led_to_message(tab)
   expect_clear_in_any_window(tab, pictures[5].sheet)
 }
 
 test "in a window of any shape, the tray has room for Edit this garden" {
   set_time_limit(360s)
   tab = open_slowly("/")
-  tab.store(:session, "walk", bookmark.after(largest_secret(), 6))
+  store_finds(tab, largest_secret(), 6)
   tab.visit("/#{link.encode(largest_secret())}")
   tab.click("Carry on")
   expect tab.is_visible("Edit this garden")
@@ -215,7 +215,7 @@ test "in a window of any shape, nothing covers a clue's words, with a drawing or
     tab.click("Clue 1")
   } else {
     for control in ["Try the walk", "Step into the garden"] { tab.click(control) }
-    samples.be_led_to(tab, "Clue 1 of 5")
+    be_led_to(tab, "Clue 1 of 5")
   }
 
   expect_clear_in_any_window(tab, all)
@@ -226,7 +226,7 @@ test "in a window of any shape, the welcome shows the longest names whole, and i
   name = each("W".repeat(24), "💍".repeat(24), "W".repeat(7))
   secret = Secret { ..proposal(), to: name, from: name }
   tab = open_slowly("/")
-  tab.store(:session, "walk", bookmark.after(secret, 1))
+  store_finds(tab, secret, 1)
   tab.resize(320, 320)
   tab.visit("/#{link.encode(secret)}")
   for width in widths {

@@ -2,7 +2,7 @@
 import test_tabs { BoundingBox, BrowserTab, TestColor, css }
 import ./paint/camera { Camera }
 import ./rules/lettering { Line }
-import ./rules/pose { Pose }
+import ./rules/pose { Pose, blend }
 import ./rules/sheet { Sheet, ink_width }
 
 pub data Screen { tab: BrowserTab, camera: Camera }
@@ -20,18 +20,17 @@ pub fn Screen.color_at(self, across: Int, up: Int) -> TestColor {
   @tab.color_at(css("canvas"), x, y)
 }
 
-pub fn Screen.has_ink_at(self, across: Int, up: Int) -> Bool {
-  color = @color_at(across, up)
-  color.r > 200 and color.g > 190 and color.b > 180
-}
+fn is_ink(color: TestColor) -> Bool { color.r > 200 and color.g > 190 and color.b > 180 }
+
+pub fn Screen.has_ink_at(self, across: Int, up: Int) -> Bool { is_ink(@color_at(across, up)) }
 
 // How many separate strokes of ink there are across the middle of a line's room.
 pub fn Screen.strokes_in(self, line: Line) -> Int {
-  var count = 0, was_ink = false
+  var count = 0, had_ink = false
   for across in -line.width / 2..=line.width / 2 by 3 {
-    is_ink = @has_ink_at(across, line.up)
-    if is_ink and not was_ink { count += 1 }
-    was_ink = is_ink
+    has_ink = @has_ink_at(across, line.up)
+    if has_ink and not had_ink { count += 1 }
+    had_ink = has_ink
   }
 
   count
@@ -54,4 +53,11 @@ pub fn Screen.panels_over(self, sheet: Sheet) -> List<BoundingBox> {
   ink = sheet.lines.map(line => @box_at(0, line.up, line.width, line.height()))
     + marks.map(mark => @box_at(mark.across, mark.up, ink_width, ink_width))
   @tab.bounding_boxes(css("canvas ~ *")).filter(panel => ink.any(it => it.overlaps(panel)))
+}
+
+// How many of twenty of the canvas's pixels along a row are ink, wherever the visitor stands.
+pub fn ink_along(tab: BrowserTab, y: F64, from: F64, to: F64) -> Int {
+  List
+    .filled_by(20, step => tab.color_at(css("canvas"), blend(from, to, F64(step) / 19.0), y))
+    .count(is_ink)
 }

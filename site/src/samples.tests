@@ -1,6 +1,4 @@
-// What the page tests share.
-import test_tabs { BrowserTab, css, open_blank_tab, wait }
-import ./rules/link
+// The gardens that tests share.
 import ./rules/secret { Clue, Dot, Drawing, Secret, Stroke }
 import ./rules/stamps { Stamp }
 
@@ -53,37 +51,4 @@ pub fn wordiest() -> Secret {
     to: name,
     from: name,
   }
-}
-
-// Painting is slow without a GPU, so the tests ask for few frames.
-pub fn open_slowly(address: Str, browser: Str = "tab") -> BrowserTab {
-  tab = open_blank_tab(browser: browser)
-  tab.set_frame_rate(2)
-  tab.visit(address)
-  tab
-}
-
-pub fn enter(secret: Secret) -> BrowserTab {
-  tab = open_slowly("/#{link.encode(secret)}")
-  tab.click("Step into the garden")
-  wait(500ms)
-  tab
-}
-
-pub fn heading(tab: BrowserTab) -> Text { tab.texts(css(".guide h1")).join("") }
-
-pub fn advice(tab: BrowserTab) -> Text { tab.texts(css(".guide p")).join("") }
-
-pub fn be_led_to(tab: BrowserTab, title: Str) {
-  tab.click("Lead me there")
-  expect test_tabs.becomes_true(25s, () => heading(tab) == title)
-  wait(1500ms)
-}
-
-// What the maker's link holds just now.
-pub fn shared_secret(tab: BrowserTab) -> Secret {
-  tab.click("Get the link")
-  address = tab.value("Link to your garden")
-  tab.click("Done")
-  link.decode(address.cut('#').1 else "") else panic("the link should be readable")
 }

@@ -1,9 +1,9 @@
 import test_tabs { BrowserTab, css, wait }
+import ../driving { open_maker, open_slowly, shared_secret, store_draft, words_box }
 import ../pixels { Screen }
 import ../rules/lettering
-import ../rules/link
 import ../rules/secret { Clue, Dot, Secret }
-import ../samples { open_slowly, shared_secret }
+import ../samples
 
 with test_tabs
 
@@ -103,18 +103,14 @@ test "there can be from no clues to five" {
   expect tab.is_disabled("Add a clue")
   for _ in 0..5 { tab.click("Remove this clue") }
   expect tab.texts(css(".stop")) == ["★"] and shared_secret(tab).clues.is_empty()
-  expect not tab.is_visible(box)
+  expect not tab.is_visible(words_box)
 }
 
 test "a clue that runs out of ink says so, and can still be sent" {
   set_time_limit(180s)
   tab = open_slowly("/")
   nearly_full = Drawing { strokes: [stroke_of(:iris, List.filled(298, (u8(9), u8(9))))] }
-  tab.store(
-    :local,
-    "draft",
-    "\"{link.encode(Secret { seed: 1, clues: [Clue { drawing: nearly_full }], message: "?" })}\"",
-  )
+  store_draft(tab, Secret { seed: 1, clues: [Clue { drawing: nearly_full }], message: "?" })
   draw(tab, [(20, 20), (100, 20), (100, 100)])
   expect tab.is_visible("This clue is out of ink. Undo a line to get some back.")
   expect shared_secret(tab).clues[0].drawing.strokes[1] == stroke_of(:rose, [(20, 20), (100, 20)])
@@ -138,33 +134,24 @@ test "five clues fit on a phone" {
   expect not tab.overflows_horizontally(css("html"))
 }
 
-const box = "Words for this clue"
-
-// A small window is quicker to paint.
-fn open_maker() -> BrowserTab {
-  tab = open_slowly("/")
-  tab.resize(820, 800)
-  tab
-}
-
 fn worded(stamp: Stamp, words: Str) -> Clue { Clue { ..stamp.clue(), words } }
 
 test "what's typed in the sample is in its link, with the clue that it was typed for" {
   set_time_limit(180s)
   tab = open_maker()
-  expect tab.value(box) == ""
-  for (label, text) in [("To", "Sam"), ("From", "Jo"), (box, "Where we met")] {
+  expect tab.value(words_box) == ""
+  for (label, text) in [("To", "Sam"), ("From", "Jo"), (words_box, "Where we met")] {
     tab.type(label, text)
   }
 
   tab.click("Clue 3")
-  expect tab.value(box) == ""
-  tab.type(box, "You can guess")
+  expect tab.value(words_box) == ""
+  tab.type(words_box, "You can guess")
   sent = shared_secret(tab)
   expect sent == Secret { ..samples.story(), seed: sent.seed }
 
   second = open_maker()
-  expect second.value(box) == "Where we met"
+  expect second.value(words_box) == "Where we met"
   second.click("Clear the pad")
   expect shared_secret(tab).clues[0] == Clue { words: "Where we met" }
 }
@@ -173,18 +160,18 @@ test "words that are too long can't be sent, and aren't cut" {
   set_time_limit(180s)
   (tab, words) = (open_maker(), samples.flat_white.replace("é", each("é", "e\u{301}")))
   tab.click("Clue 2")
-  tab.paste(box, words)
+  tab.paste(words_box, words)
   expect shared_secret(tab).clues[1].words == words and tab.texts(css(".tally")) == ["40 / 40"]
-  tab.paste(box, "!")
+  tab.paste(words_box, "!")
   for _ in 0..2 {
-    expect tab.value(box) == "{words}!"
+    expect tab.value(words_box) == "{words}!"
     expect tab.texts(css(".alert")) == ["Clue 2’s words are 1 character too long."]
     expect not tab.is_visible("Try the walk") and not tab.is_visible("Get the link")
     tab.reload()
     tab.click("Clue 2")
   }
 
-  tab.paste(box, "💍".repeat(5000))
+  tab.paste(words_box, "💍".repeat(5000))
   wait(500ms)
   expect tab.texts(css(".alert")) == ["Clue 2’s words are 5,001 characters too long."]
   expect tab.is_visible("Clue 2, from its spot")
@@ -194,14 +181,14 @@ test "a clue can have only words, which are in the row and the preview as they'r
   set_time_limit(180s)
   tab = open_slowly("/")
   tab.click("Add a clue")
-  tab.type(box, "  ")
+  tab.type(words_box, "  ")
   expect tab.has_text(css(".alert"), "Clue 4 is blank") and tab.texts(css(".clue text")) == []
-  tab.type(box, "Look behind you")
+  tab.type(words_box, "Look behind you")
   expect tab.texts(css(".clue text")) == ["Look…"]
   expect shared_secret(tab).clues[3] == Clue { words: "Look behind you" }
 
   for words in ["I I", "I I I"] {
-    tab.type(box, words)
+    tab.type(words_box, words)
     wait(500ms)
     line = lettering.set_lines(words, setting: :words_alone)[0]
     expect Screen(tab).strokes_in(line) == words.bytes.count(byte => byte == 'I')
@@ -211,9 +198,9 @@ test "a clue can have only words, which are in the row and the preview as they'r
 test "words go with their clue through each step of Undo and Redo, and names stay" {
   set_time_limit(180s)
   tab = open_maker()
-  tab.type(box, "One")
+  tab.type(words_box, "One")
   for control in ["Star", "Clue 2"] { tab.click(control) }
-  tab.type(box, "Two")
+  tab.type(words_box, "Two")
   tab.press_in("Move Clue 2", "space")
   for key in ["left", "space"] { tab.press(key) }
   wait(500ms)
@@ -244,27 +231,27 @@ test "a run of typing ends when its box is left, and is no step if it changes no
   set_time_limit(180s)
   tab = open_maker()
   for key in ["a", "backspace"] {
-    tab.press_in(box, key)
+    tab.press_in(words_box, key)
     expect tab.is_enabled("Undo") == (key == "a")
   }
 
-  for label in [box, "To", box] { tab.press_in(label, "a") }
+  for label in [words_box, "To", words_box] { tab.press_in(label, "a") }
   tab.click("Undo")
-  expect tab.value(box) == "a" and tab.is_enabled("Redo")
-  tab.press_in(box, "b")
+  expect tab.value(words_box) == "a" and tab.is_enabled("Redo")
+  tab.press_in(words_box, "b")
   expect tab.is_disabled("Redo")
   for _ in 0..2 { tab.click("Undo") }
-  expect tab.value(box) == "" and tab.is_disabled("Undo")
+  expect tab.value(words_box) == "" and tab.is_disabled("Undo")
 }
 
 test "the box's own undo never gives a clue another's words" {
   set_time_limit(180s)
   tab = open_maker()
-  tab.type(box, "One")
-  for key in ["ctrl+a", "backspace"] { tab.press_in(box, key) }
+  tab.type(words_box, "One")
+  for key in ["ctrl+a", "backspace"] { tab.press_in(words_box, key) }
   tab.click(each("Clue 2", "Remove this clue"))
   for key in ["ctrl+z", "ctrl+z", "ctrl+shift+z"] {
-    tab.press_in(box, key)
-    expect tab.value(box) == ""
+    tab.press_in(words_box, key)
+    expect tab.value(words_box) == ""
   }
 }

@@ -1,22 +1,15 @@
 import test_tabs { BrowserTab, TabStorageArea, css }
+import ../driving {
+  as_stored, be_led_to, code_after_hash, forget_garden, open_maker, shared_secret, store_as_draft,
+  words_box,
+}
 import ../rules/secret { Clue }
-import ../samples { be_led_to, open_slowly, shared_secret }
+import ../samples
 
 with test_tabs
 
 const question = "Marry me, Sam?"
-const boxes: List<Text> = ["To", "From", "Words for this clue"]
-
-// A small window is quicker to paint.
-fn open_maker() -> BrowserTab {
-  tab = open_slowly("/")
-  tab.resize(820, 800)
-  tab
-}
-
-fn forget_garden(tab: BrowserTab) {
-  for control in ["Forget this garden", "Forget it"] { tab.click(control) }
-}
+const boxes: List<Text> = ["To", "From", words_box]
 
 fn expect_forgotten(tab: BrowserTab) {
   expect tab.value("Your message") == "Will you marry me?" and tab.count(css(".clue")) == 3
@@ -51,7 +44,7 @@ test "a garden is forgotten once that's confirmed, and its link still works" {
     expect_forgotten(it)
   }
 
-  sent = (tab.copied() else "").cut('#').1 else ""
+  sent = code_after_hash(tab.copied() else "")
   tab.visit("/#{sent}")
   tab.click("Step into the garden")
   expect link.decode(sent) == before and not tab.is_visible("Back to editing")
@@ -104,7 +97,7 @@ test "a garden is forgotten by a tab that slept through it" {
   tab = open_maker()
   tab.type("Your message", question)
   tab.hide()
-  tab.store(:local, "draft", none, is_heard: false)
+  store_as_draft(tab, none, is_heard: false)
   tab.show()
   expect_forgotten(tab)
 }
@@ -113,7 +106,7 @@ test "a garden is forgotten even if storage is full, and so is a copy that could
   set_time_limit(180s)
   tab = open_maker()
   if each(true, false) {
-    tab.store(:local, "draft", "\"{samples.question_code}")
+    store_as_draft(tab, "\"{samples.question_code}")
     tab.click("Replant")
     expect tab.stored_keys(:local).size == 2
   }
@@ -128,8 +121,8 @@ test "a garden isn't forgotten just because another tab saves something unreadab
   set_time_limit(180s)
   tab = open_maker()
   tab.type("Your message", question)
-  for junk in ["\{", "\"AQ\"", "\"\""] {
-    tab.store(:local, "draft", junk)
+  for junk in ["\{", as_stored("AQ"), as_stored("")] {
+    store_as_draft(tab, junk)
     expect tab.value("Your message") == question
   }
 }
@@ -154,7 +147,7 @@ test "a forgotten garden can't be undone in a tab that slept until the next one 
   }
 
   tab.hide()
-  tab.store(:local, "draft", "\"{samples.question_code}\"", is_heard: false)
+  store_as_draft(tab, as_stored(samples.question_code), is_heard: false)
   tab.show()
   for key in ["ctrl+z", "ctrl+z", "ctrl+shift+z", "ctrl+shift+z"] {
     tab.press_in("Your message", key)
@@ -191,9 +184,7 @@ test "names and words are forgotten in every tab, and no box's own undo brings t
 test "a walk with words in it is forgotten with its draft" {
   set_time_limit(180s)
   tab = open_maker()
-  for (box, text) in [("To", " "), ("From", "Jo"), ("Words for this clue", "Hi")] {
-    tab.type(box, text)
-  }
+  for (box, text) in [("To", " "), ("From", "Jo"), (words_box, "Hi")] { tab.type(box, text) }
 
   for control in ["Try the walk", "Step into the garden"] { tab.click(control) }
   be_led_to(tab, "Clue 1 of 3")
@@ -205,10 +196,10 @@ test "a walk with words in it is forgotten with its draft" {
 test "another tab's edit ends a run of typing, so that Undo can't erase that edit" {
   set_time_limit(180s)
   (tab, second) = (open_maker(), open_maker())
-  tab.type("Words for this clue", "One")
+  tab.type(words_box, "One")
   second.click("Star")
-  expect tab.is_disabled("Undo") and tab.value("Words for this clue") == "One"
-  tab.press_in("Words for this clue", "s")
+  expect tab.is_disabled("Undo") and tab.value(words_box) == "One"
+  tab.press_in(words_box, "s")
   tab.click("Undo")
   expect shared_secret(second).clues[0] == Clue { ..Stamp.star.clue(), words: "One" }
 }

@@ -1,6 +1,10 @@
 import test_tabs { BrowserTab, css, wait }
+import ../driving {
+  as_stored, be_led_to, code_after_hash, open_slowly, shared_code, shared_link, shared_secret,
+  store_as_draft, words_box,
+}
 import ../rules/garden
-import ../samples { open_slowly, shared_secret }
+import ../samples
 
 with test_tabs
 
@@ -14,11 +18,11 @@ test "the copied link opens the same garden in another browser" {
   tab.click("Copy the link")
   expect tab.copied() == tab.value("Link to your garden")
 
-  code = tab.value("Link to your garden").cut('#').1 else ""
+  code = code_after_hash(tab.value("Link to your garden"))
   phone = open_slowly("/#{code}", browser: "phone")
   phone.click("Step into the garden")
   expect not phone.is_visible("Back to editing")
-  samples.be_led_to(phone, "Clue 1 of 3")
+  be_led_to(phone, "Clue 1 of 3")
   expect phone.attribute(css(".stop"), "transform") == first_stop
 }
 
@@ -108,20 +112,13 @@ test "no control that Tab reaches is left behind the footer" {
   expect tab.is_focused("Try the walk")
 }
 
-fn link_of(tab: BrowserTab) -> Text {
-  tab.click("Get the link")
-  address = tab.value("Link to your garden")
-  tab.click("Done")
-  address
-}
-
 test "names are in the link and in every tab, and spaces count as no name" {
   set_time_limit(180s)
   (tab, second) = (open_slowly("/"), open_slowly("/"))
   expect tab.value("To") == "" and tab.value("From") == ""
-  nameless = link_of(tab)
+  nameless = shared_link(tab)
   for box in ["To", "From"] { tab.type(box, "   ") }
-  expect link_of(tab) == nameless and tab.value("To") == "   "
+  expect shared_link(tab) == nameless and tab.value("To") == "   "
 
   tab.type("To", "<b>Al</b> & 💍")
   second.type("From", " Jo")
@@ -147,15 +144,15 @@ test "a name that's too long can't be sent, and isn't cut" {
 test "a draft from before clues had words opens without any, and keeps its link" {
   set_time_limit(180s)
   tab = open_slowly("/")
-  tab.store(:local, "draft", "\"{samples.house_and_star_code}\"", is_heard: false)
+  store_as_draft(tab, as_stored(samples.house_and_star_code), is_heard: false)
   tab.reload()
   tab.click("Clue 2")
-  for box in ["To", "From", "Words for this clue"] { expect tab.value(box) == "" }
-  expect link_of(tab).cut('#').1 == samples.house_and_star_code
-  tab.type("Words for this clue", "Hi")
-  expect link_of(tab).cut('#').1 != samples.house_and_star_code
-  for _ in 0..2 { tab.press_in("Words for this clue", "backspace") }
-  expect link_of(tab).cut('#').1 == samples.house_and_star_code
+  for box in ["To", "From", words_box] { expect tab.value(box) == "" }
+  expect shared_code(tab) == samples.house_and_star_code
+  tab.type(words_box, "Hi")
+  expect shared_code(tab) != samples.house_and_star_code
+  for _ in 0..2 { tab.press_in(words_box, "backspace") }
+  expect shared_code(tab) == samples.house_and_star_code
 
   tab.click("Try the walk")
   expect tab.texts(css("dialog h1")) == ["Someone has hidden a message for you"]

@@ -1,5 +1,5 @@
 import test_tabs { BoundingBox, BrowserTab, css, wait }
-import ../samples { open_slowly }
+import ../driving { open_slowly }
 
 with test_tabs
 

@@ -1,17 +1,9 @@
 import test_tabs { BrowserTab, css }
-import ../samples { open_slowly }
+import ../driving { open_maker, stored_draft, words_box }
 
 with test_tabs
 
 const question = "Move in with me?"
-const words_box = "Words for this clue"
-
-// A small window is quicker to paint.
-fn open_maker(browser: Str = "tab") -> BrowserTab {
-  tab = open_slowly("/", browser: browser)
-  tab.resize(820, 900)
-  tab
-}
 
 fn draw_stroke(tab: BrowserTab) {
   tab.point_at(css(".pad"), 20.0, 20.0)
@@ -130,18 +122,18 @@ test "wherever the focus is in a dialog, the keys change nothing, then or once i
   tab = open_maker()
   type_everywhere(tab)
   for control in ["Star", "Heart", "Undo", opener] { tab.click(control) }
-  saved = tab.stored(:local, "draft")
+  saved = stored_draft(tab)
   for _ in 0..4 {
     for key in ["ctrl+z", "ctrl+shift+z", "meta+z"] {
       tab.press(key)
-      expect tab.stored(:local, "draft") == saved
+      expect stored_draft(tab) == saved
     }
 
     tab.press("tab")
   }
 
   tab.click(closer)
-  expect tab.stored(:local, "draft") == saved and message_and_names(tab) == ["Tea?", "Al", "Jo"]
+  expect stored_draft(tab) == saved and message_and_names(tab) == ["Tea?", "Al", "Jo"]
   expect tab.value(words_box) == "Hi" and tab.is_enabled("Undo") and tab.is_enabled("Redo")
 }
 

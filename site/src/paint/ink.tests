@@ -1,20 +1,19 @@
 // Fonts differ, so these tests count strokes. Across its middle, an I has one in any font.
 import test_tabs { BrowserTab, wait }
+import ../driving { be_led_to, be_led_to_message, enter, open_slowly, store_draft }
 import ../pixels { Screen }
 import ../rules/garden
 import ../rules/lettering { set_lines }
-import ../rules/link
 import ../rules/secret { Clue, Secret }
 import ../rules/stamps { Stamp }
 import ../rules/tearing { Piece }
-import ../samples { be_led_to, enter }
+import ../samples
 
 with test_tabs
 
 fn strokes_by_line(message: Str) -> List<Int> {
   tab = enter(Secret { seed: 2, clues: [], message })
-  tab.click("Lead me there")
-  expect test_tabs.becomes_true(25s, () => tab.is_visible("You’re standing exactly here."))
+  be_led_to_message(tab)
   wait(1500ms)
   screen = Screen(tab)
   set_lines(message).map(line => screen.strokes_in(line))
@@ -55,14 +54,14 @@ fn has_ink(screen: Screen, line: Line) -> Bool {
 
 // The preview shows each saved draft joined up at once, which is quicker than a walk.
 fn preview(tab: BrowserTab, message: Str) -> Screen {
-  tab.store(:local, "draft", "\"{link.encode(Secret { seed: 2, clues: [], message })}\"")
+  store_draft(tab, Secret { seed: 2, clues: [], message })
   wait(500ms)
   Screen(tab)
 }
 
 test "every character on a keyboard leaves ink, and so do some that aren't, but a space doesn't" {
   set_time_limit(180s)
-  tab = samples.open_slowly("/")
+  tab = open_slowly("/")
   characters = List.filled_by(95, code => Char(u8(32 + code))) + "éß¿’…Жωא♥".chars.list()
   for batch in characters.chunks(6) {
     message = batch.map(character => "{character}".repeat(8)).join("\n")
@@ -83,7 +82,7 @@ fn shape_of(tab: BrowserTab, character: Char) -> List<Int> {
 
 test "no character is painted as another one" {
   set_time_limit(600s)
-  tab = samples.open_slowly("/")
+  tab = open_slowly("/")
   tab.resize(900, 500)
   characters = List.filled_by(94, code => Char(u8(33 + code))) + "éëñß¿’…Жωא♥".chars.list()
   shapes = characters.map(character => shape_of(tab, character))
@@ -100,7 +99,7 @@ test "no character is painted as another one" {
 // The letter is read from one garden, and laid over another whose paper is torn close beside it.
 test "the tail of a j isn't torn off" {
   set_time_limit(180s)
-  screen = preview(samples.open_slowly("/"), "j")
+  screen = preview(open_slowly("/"), "j")
   scraps = garden.grow(Secret { seed: 989, clues: [], message: "j" }).pictures[0].scraps
   pieces =
     scraps.map(it => Piece { corners: it.corners.map(corner => corner.mark), paper: it.paper })
@@ -125,7 +124,7 @@ fn spills(screen: Screen, line: Line) -> List<(Int, Int)> {
 
 test "ink stays in the room that's proved to have paper, however its letters lean or stack" {
   set_time_limit(180s)
-  tab = samples.open_slowly("/")
+  tab = open_slowly("/")
   letters: List<Text> = ["j", "f", "W", "ל", "غ", "⸻", "💍"]
   accents: List<Text> = ["", "\u{302}\u{301}".repeat(3), "\u{323}\u{331}".repeat(3)]
   for letter in letters {
@@ -154,12 +153,12 @@ test "an English sentence still reads from the left when it wraps before a Hebre
   message = "My dearest שרה, ███"
   lines = set_lines(message)
   expect lines[1].text == "שרה, ███"
-  expect sides_with_blocks(preview(samples.open_slowly("/"), message), lines[1]) == [:right]
+  expect sides_with_blocks(preview(open_slowly("/"), message), lines[1]) == [:right]
 }
 
 test "each typed line runs the way of its first letter, whatever its later rows begin with" {
   set_time_limit(180s)
-  tab = samples.open_slowly("/")
+  tab = open_slowly("/")
   scripts: List<(Text, Side)> = [("A", :right), ("א", :left), ("Ж", :right), ("ب", :left)]
   for (first, first_end) in scripts {
     for (second, second_end) in scripts {

@@ -1,10 +1,9 @@
 import test_tabs
+import ../driving { be_led_to_message, enter, open_slowly, store_draft }
 import ../pixels { Screen }
 import ../rules/lettering { set_lines }
-import ../rules/link
 import ../rules/planting
 import ../rules/secret { Secret }
-import ../samples
 import ../rules/sight { eye_height, farthest_depth, sheet_bottom, sheet_distance, sheet_half_width }
 
 const lowest_sight = F64(eye_height + sheet_bottom * farthest_depth / sheet_distance)
@@ -82,14 +81,14 @@ fn hidden_places(screen: Screen) -> List<(Int, Int)> {
 
 test "no prop is painted over a picture, however close it stands" with test_tabs {
   set_time_limit(360s)
-  tab = samples.open_slowly("/")
+  tab = open_slowly("/")
 
   // A prop that stands well off the canvas isn't painted at all, so the window is wide.
   tab.resize(2000, 560)
   for shape in Shape.all {
     for side in [-1.0, 1.0] {
       secret = Secret { seed: most_crowded_by(shape, side), clues: [], message: bare_message() }
-      tab.store(:local, "draft", "\"{link.encode(secret)}\"")
+      store_draft(tab, secret)
       test_tabs.wait(500ms)
       expect (shape, side, hidden_places(Screen(tab))) == (shape, side, [])
     }
@@ -98,9 +97,8 @@ test "no prop is painted over a picture, however close it stands" with test_tabs
 
 test "nothing is painted over a picture at the end of a walk, as the lanterns rise" with test_tabs {
   set_time_limit(180s)
-  tab = samples.enter(Secret { seed: 12, clues: [], message: bare_message() })
-  tab.click("Lead me there")
-  expect test_tabs.becomes_true(25s, () => tab.is_visible("You’re standing exactly here."))
+  tab = enter(Secret { seed: 12, clues: [], message: bare_message() })
+  be_led_to_message(tab)
   test_tabs.wait(8s)
   expect hidden_places(Screen(tab)) == []
 }

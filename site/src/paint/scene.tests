@@ -1,11 +1,11 @@
 import test_tabs { BrowserTab, css, wait }
+import ../driving { be_led_to, enter, heading, place_on_map }
 import ../pixels { Screen }
 import ../rules/lettering { Line }
 import ../rules/secret { Clue, Secret }
 import ../rules/sheet { Sheet }
 import ../rules/sight { Mark }
 import ../rules/stamps { Stamp }
-import ../samples { be_led_to, enter, heading }
 
 with test_tabs
 
@@ -32,7 +32,7 @@ fn march(tab: BrowserTab, from: Pose, to: Pose) {
   turn(tab, on_way.turn_to(to.facing))
   tab.finger_down(css("canvas"), 640.0, 400.0)
   wait(500ms)
-  place = tab.attribute(css(".visitor"), "transform") else ""
+  place = place_on_map(tab) else ""
   expect place.starts_with("translate({to.spot().east} {-to.spot().north})")
 }
 

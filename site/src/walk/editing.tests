@@ -1,47 +1,33 @@
 // Editing a garden from its link.
 import test_tabs { BrowserTab, TabStorageArea, becomes_true, css, wait }
-import ../rules/bookmark
+import ../driving {
+  as_stored, be_led_to, forget_garden, heading, open_small, place_on_map, secret_in, shared_code,
+  shared_secret, store_as_draft, store_finds, stored_draft, words_box,
+}
 import ../rules/link
 import ../rules/secret { Clue, Dot, Drawing, Paper, Secret, Stroke }
-import ../samples { be_led_to, heading, open_slowly, shared_secret, typo_code }
+import ../samples { typo_code }
 
 with test_tabs
 
 const mended_code = "AlNhbf5Kb_5PdXIgZmlyc3QgZmxhdP5OZWFybHkgdGhlcmX-_wEATQMoKHjIyCjIbihuyMj9_v7_"
   + "V2lsbCB5b3UgbWFycnkgbWU_gE-w3Q"
 
-const boxes: List<Text> = ["Your message", "To", "From", "Words for this clue"]
+const boxes: List<Text> = ["Your message", "To", "From", words_box]
 const typo_texts: List<Text> = ["Will you mary me?", "Sam", "Jo", "Our first flat"]
-
-// A small window is quicker to paint.
-fn open_small(address: Str) -> BrowserTab {
-  tab = open_slowly(address)
-  tab.resize(400, 600)
-  tab
-}
-
-fn garden_in(code: Str) -> Secret { link.decode(code) else panic("the link should be readable") }
 
 fn walk_to_message(tab: BrowserTab, code: Str) {
   tab.visit("/#{code}")
   tab.click("Step into the garden")
-  count = garden_in(code).clues.size
+  count = secret_in(code).clues.size
   for clue in 1..=count { be_led_to(tab, "Clue {clue} of {count}") }
-  be_led_to(tab, garden_in(code).message.words().list().join(" "))
+  be_led_to(tab, secret_in(code).message.words().list().join(" "))
 }
 
-// This is quicker than walking there.
 fn resume_at_message(tab: BrowserTab, code: Str) {
-  tab.store(:session, "walk", bookmark.after(garden_in(code), garden_in(code).clues.size + 1))
+  store_finds(tab, secret_in(code), secret_in(code).clues.size + 1)
   tab.visit("/#{code}")
   tab.click("Carry on")
-}
-
-fn code_of(tab: BrowserTab) -> Text {
-  tab.click("Get the link")
-  address = tab.value("Link to your garden")
-  tab.click("Done")
-  address.cut('#').1 else ""
 }
 
 fn texts_in(tab: BrowserTab) -> List<Text> { boxes.map(box => tab.value(box)) }
@@ -65,11 +51,11 @@ test "a typo is mended from the link, which goes on having it" {
   tab.reload()
   expect_typo_draft(tab)
   tab.click("Clue 2")
-  expect tab.value("Words for this clue") == "Nearly there" and tab.count(css(".pad .ink")) == 0
-  expect code_of(tab) == typo_code
+  expect tab.value(words_box) == "Nearly there" and tab.count(css(".pad .ink")) == 0
+  expect shared_code(tab) == typo_code
 
   tab.type("Your message", "Will you marry me?")
-  expect code_of(tab) == mended_code
+  expect shared_code(tab) == mended_code
   for control in ["Try the walk", "Step into the garden"] { tab.click(control) }
   expect tab.count(css(".unfound")) == 3 and tab.is_visible("Back to editing")
   for title in ["Clue 1 of 2", "Clue 2 of 2", "Will you marry me?"] { be_led_to(tab, title) }
@@ -79,7 +65,7 @@ test "a typo is mended from the link, which goes on having it" {
   expect heading(tab) == "Will you mary me?"
   expect tab.is_visible("Edit this garden") and not tab.is_visible("Back to editing")
   tab.click("Hide a message of your own")
-  expect code_of(tab) == mended_code
+  expect shared_code(tab) == mended_code
 }
 
 test "a garden can't be edited until its message is found, since that would give it away" {
@@ -110,7 +96,7 @@ test "a draft is only replaced after a yes, and then no tab's undo brings any of
 
   before = shared_secret(first)
   walk_to_message(second, typo_code)
-  walk = (second.address(), second.screen(), second.attribute(css(".visitor"), "transform"))
+  walk = (second.address(), second.screen(), place_on_map(second))
   for is_by_key in [false, true] {
     second.click("Edit this garden")
     expect is_asking(second) and second.texts(css("dialog button")) == ["Cancel", "Replace it"]
@@ -123,8 +109,7 @@ test "a draft is only replaced after a yes, and then no tab's undo brings any of
     second.key_up("down")
     if is_by_key { second.press("escape") } else { second.click("Cancel") }
     wait(1s)
-    expect (second.address(), second.screen(), second.attribute(css(".visitor"), "transform"))
-      == walk
+    expect (second.address(), second.screen(), place_on_map(second)) == walk
     expect second.count(css(".unfound")) == 0 and second.is_focused("Edit this garden")
     expect shared_secret(first) == before and first.is_enabled("Undo")
   }
@@ -139,7 +124,7 @@ test "a draft is only replaced after a yes, and then no tab's undo brings any of
       }
     }
 
-    expect code_of(tab) == typo_code
+    expect shared_code(tab) == typo_code
   }
 }
 
@@ -153,10 +138,10 @@ test "a garden with no words or names, or no clues, keeps its code when it's edi
   walk_to_message(tab, code)
   tab.click("Edit this garden")
   expect tab.value("Your message") == message and tab.value("To") == "" and tab.value("From") == ""
-  expect tab.count(css(".clue")) == clue_count and code_of(tab) == code
+  expect tab.count(css(".clue")) == clue_count and shared_code(tab) == code
   for clue in 1..=clue_count {
     tab.click("Clue {clue}")
-    expect tab.value("Words for this clue") == "" and tab.count(css(".pad .ink")) == 1
+    expect tab.value(words_box) == "" and tab.count(css(".pad .ink")) == 1
   }
 }
 
@@ -167,8 +152,8 @@ test "a garden from a link can be forgotten, and then edited again with nothing 
     walk_to_message(tab, typo_code)
     tab.click("Edit this garden")
     expect_typo_draft(tab)
-    expect code_of(tab) == typo_code
-    for control in ["Forget this garden", "Forget it"] { tab.click(control) }
+    expect shared_code(tab) == typo_code
+    forget_garden(tab)
     expect texts_in(tab) == ["Will you marry me?", "", "", ""] and tab.count(css(".clue")) == 3
     expect TabStorageArea.all.flat_map(area => tab.stored_keys(area)) == []
   }
@@ -194,11 +179,11 @@ test "a browser that can't save edits a link in that tab, and asks before replac
 
 test "a draft is asked about even if this tab hasn't heard of it" {
   set_time_limit(180s)
-  (tab, saved) = (open_small("/"), "\"{samples.signed_code}\"")
+  (tab, saved) = (open_small("/"), as_stored(samples.signed_code))
   resume_at_message(tab, typo_code)
-  tab.store(:local, "draft", saved, is_heard: false)
+  store_as_draft(tab, saved, is_heard: false)
   tab.click("Edit this garden")
-  expect is_asking(tab) and tab.stored(:local, "draft") == saved
+  expect is_asking(tab) and stored_draft(tab) == saved
 }
 
 // The draft is begun in one tab. The link is then opened there, there after a reload, or in
@@ -235,7 +220,7 @@ test "typing in any box makes the sample a draft, even if it was sent before" {
   set_time_limit(180s)
   box = each(boxes)
   expect asks_after(:reloaded, tab => {
-    _ = code_of(tab)
+    _ = shared_code(tab)
     tab.type(box, "Hi")
   })
 }
@@ -243,9 +228,9 @@ test "typing in any box makes the sample a draft, even if it was sent before" {
 test "a sample that has been sent keeps its link through a reload" {
   set_time_limit(180s)
   tab = open_small("/")
-  code = code_of(tab)
+  code = shared_code(tab)
   tab.reload()
-  expect code_of(tab) == code and code_of(open_small("/")) == code
+  expect shared_code(tab) == code and shared_code(open_small("/")) == code
 }
 
 test "a garden that came from a link is a draft, before it's edited at all" {
@@ -290,10 +275,10 @@ test "a key that's let go during the question doesn't go on walking after Cancel
   tab.key_down("left")
   tab.click("Edit this garden")
   tab.key_up("left")
-  place = tab.attribute(css(".visitor"), "transform")
+  place = place_on_map(tab)
   tab.click("Cancel")
   wait(2s)
-  expect tab.attribute(css(".visitor"), "transform") == place
+  expect place_on_map(tab) == place
 }
 
 // It has as many clues, dots and characters as a garden may, and nearly all are joined emoji.
@@ -330,5 +315,5 @@ test "the fullest garden can be edited on a phone or a laptop, by pointer or by 
   tab.press("enter")
   expect tab.is_focused("Cancel")
   for key in ["tab", "enter"] { tab.press(key) }
-  expect tab.value("Your message") == fullest().message and code_of(tab) == code
+  expect tab.value("Your message") == fullest().message and shared_code(tab) == code
 }

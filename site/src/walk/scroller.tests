@@ -1,6 +1,7 @@
 import test_tabs { BrowserTab, becomes_true, css }
+import ../driving { be_led_to, enter }
 import ../rules/secret { Secret }
-import ../samples { be_led_to, enter }
+import ../samples
 
 with test_tabs
 

@@ -1,25 +1,11 @@
 // Handing over the browser that a garden was made in.
 import test_tabs { BrowserTab, css }
-import ../rules/bookmark
-import ../samples { be_led_to, open_slowly }
+import ../driving { be_led_to, heading, open_small, shared_code, shared_secret, store_finds }
+import ../samples
 
 with test_tabs
 
 const question = "Move in?"
-
-// A small window is quicker to paint.
-fn open_small(address: Str) -> BrowserTab {
-  tab = open_slowly(address)
-  tab.resize(400, 600)
-  tab
-}
-
-fn address_of_garden(tab: BrowserTab) -> Text {
-  tab.click("Get the link")
-  code = tab.value("Link to your garden").cut('#').1 else ""
-  tab.click("Done")
-  "/#{code}"
-}
 
 fn pencils(tab: BrowserTab) -> List<Text> {
   labels: List<Text> = ["Back to editing", "Edit this garden"]
@@ -30,7 +16,7 @@ test "in a new tab, the sender's own link has no pencil until its message is fou
   set_time_limit(180s)
   maker = open_small("/")
   maker.type("Your message", question)
-  tab = open_small(address_of_garden(maker))
+  tab = open_small("/#{shared_code(maker)}")
   tab.click("Step into the garden")
   for title in ["Clue 1 of 3", "Clue 2 of 3", "Clue 3 of 3", question] {
     expect pencils(tab) == []
@@ -46,7 +32,7 @@ test "Try the walk has Back to editing at the gate, but a pasted link or a reloa
   set_time_limit(180s)
   tab = open_small("/")
   tab.type("Your message", question)
-  address = address_of_garden(tab)
+  address = "/#{shared_code(tab)}"
   for control in ["Try the walk", "Step into the garden", "Back to editing"] { tab.click(control) }
   tab.visit(address)
   tab.click("Step into the garden")
@@ -110,7 +96,7 @@ test "whatever went before, only Try the walk has a control that gives the messa
   (earlier, tab) = (each(Arrival.all), open_small("/"))
   tab.type("Your message", question)
   for _ in 0..2 { tab.click("Remove this clue") }  // A smaller garden is quicker to grow.
-  address = address_of_garden(tab)
+  address = "/#{shared_code(tab)}"
   for latest in Arrival.all {
     for arrival in [:try_the_walk, earlier, latest] { arrive(tab, address, arrival) }
     expect (latest, can_skip_to_message(tab)) == (latest, latest == :try_the_walk)
@@ -121,7 +107,7 @@ test "with every clue found, there's still no way to skip to the sender's own me
   set_time_limit(180s)
   tab = open_small("/")
   tab.type("Your message", question)
-  tab.store(:session, "walk", bookmark.after(samples.shared_secret(tab), 3))
-  tab.visit(address_of_garden(tab))
-  expect not can_skip_to_message(tab) and samples.heading(tab) == "Clue 3 of 3"
+  store_finds(tab, shared_secret(tab), 3)
+  tab.visit("/#{shared_code(tab)}")
+  expect not can_skip_to_message(tab) and heading(tab) == "Clue 3 of 3"
 }

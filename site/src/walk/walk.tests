@@ -1,24 +1,13 @@
 // In this garden the gate is at (0, -1100), and the viewpoints are at (272, -109), (-229, 651)
 // and (949, -488). The figures below were worked out from those by hand.
 import test_tabs { BrowserTab, becomes_true, css, wait }
-import ../pixels { Screen }
+import ../driving { advice, be_led_to, enter, heading, open_slowly, place_on_map, shared_secret }
+import ../pixels { Screen, ink_along }
 import ../rules/link
-import ../rules/pose { blend }
 import ../rules/stamps { Stamp }
-import ../samples { advice, be_led_to, enter, heading, proposal }
+import ../samples { proposal }
 
 with test_tabs
-
-// How many of twenty pixels along a row are the color of ink.
-fn ink_along(tab: BrowserTab, y: F64, from: F64, to: F64) -> Int {
-  var count = 0
-  for step in 0..20 {
-    color = tab.color_at(css("canvas"), blend(from, to, F64(step) / 19.0), y)
-    if color.r > 200 and color.g > 190 and color.b > 180 { count += 1 }
-  }
-
-  count
-}
 
 test "a visitor finds each clue, and only then the message" {
   set_time_limit(180s)
@@ -93,7 +82,7 @@ test "the map and the tray show only what's been found, and the tray leads back"
 
   tab.scroll_by(css("canvas"), 0.0, 250.0)
   wait(500ms)
-  expect tab.attribute(css(".visitor"), "transform") == "translate(272 209) rotate(0)"
+  expect place_on_map(tab) == "translate(272 209) rotate(0)"
   tab.click("Go back to clue 1")
   expect becomes_true(10s, () => heading(tab) == "Clue 1 of 2")
   expect tab.texts(css(".stop")) == ["1"]
@@ -131,7 +120,7 @@ test "D steps to the right, and pulling the lawn down walks forward" {
   tab.finger_down(css("canvas"), 600.0, 400.0)
   tab.finger_move(css("canvas"), 600.0, 560.0)
   tab.finger_up()
-  expect tab.attribute(css(".visitor"), "transform") == "translate(160 920) rotate(0)"
+  expect place_on_map(tab) == "translate(160 920) rotate(0)"
 }
 
 // Hiding a tab takes the focus from its window, which then never hears that the key came up.
@@ -144,7 +133,7 @@ test "held keys are let go when the window loses the focus, each time that it do
     tab.hide()
     tab.show()
     wait(2s)
-    expect tab.attribute(css(".visitor"), "transform") == "translate({place}) rotate(0)"
+    expect place_on_map(tab) == "translate({place}) rotate(0)"
   }
 }
 
@@ -165,7 +154,7 @@ test "letting go of Command lets go of held keys, since a Mac won't report them"
   tab.key_down("meta")
   tab.key_up("meta")
   wait(2s)
-  expect tab.attribute(css(".visitor"), "transform") == "translate(160 1100) rotate(0)"
+  expect place_on_map(tab) == "translate(160 1100) rotate(0)"
 }
 
 test "someone who is holding W keeps walking after a tap on the up arrow" {
@@ -174,7 +163,7 @@ test "someone who is holding W keeps walking after a tap on the up arrow" {
   tab.key_down("w")
   tab.press("up")
   wait(500ms)
-  expect tab.attribute(css(".visitor"), "transform") == "translate(0 940) rotate(0)"
+  expect place_on_map(tab) == "translate(0 940) rotate(0)"
 }
 
 test "each key works until it's let go, whatever other key comes and goes" {
@@ -185,10 +174,10 @@ test "each key works until it's let go, whatever other key comes and goes" {
   for held in names {
     tab.key_down(held)
     for tapped in names.filter(name => name != held) + [held] {
-      before = tab.attribute(css(".visitor"), "transform")
+      before = place_on_map(tab)
       if tapped == held { tab.key_up(held) } else { tab.press(tapped) }
       wait(500ms)
-      has_moved = tab.attribute(css(".visitor"), "transform") != before
+      has_moved = place_on_map(tab) != before
       expect (held, tapped, has_moved) == (held, tapped, tapped != held)
     }
   }
@@ -214,7 +203,7 @@ test "one tap too many on Lead me there, or an Enter, doesn't leave the message"
 
 test "a name that's signed below the message is below it in the guide too" {
   set_time_limit(180s)
-  tab = samples.open_slowly("/#{samples.signed_code}")
+  tab = open_slowly("/#{samples.signed_code}")
   tab.click("Step into the garden")
   one_line = tab.bounding_box(css(".guide h1")).height
   be_led_to(tab, "Marry me Sam")
@@ -250,7 +239,7 @@ fn offers(tab: BrowserTab) -> List<Text> { tab.texts(css("dialog button")) }
 fn expect_at_gate(tab: BrowserTab, secret: Secret) {
   wait(500ms)
   gate = grow(secret).grounds.gate()
-  expect tab.attribute(css(".visitor"), "transform") == "translate(0 {-gate.north}) rotate(0)"
+  expect place_on_map(tab) == "translate(0 {-gate.north}) rotate(0)"
   expect tab.count(css(".unfound")) == secret.clues.size + 1
 }
 
@@ -282,7 +271,7 @@ test "after a reload, a visitor can carry on or start again" {
 
 test "after Back, a visitor can carry on, but not in a garden with another message" {
   set_time_limit(180s)
-  tab = samples.open_slowly("/#{samples.question_code}")
+  tab = open_slowly("/#{samples.question_code}")
   tab.click("Step into the garden")
   be_led_to(tab, "Will you marry me?")
   tab.click("Hide a message of your own")
@@ -307,14 +296,14 @@ test "after each find, a visitor can carry on just where they were, even by Esca
   tab.resize(400, 600)
   for title in ["Clue 1 of 2", "Clue 2 of 2", "Zoë, marry me? 💍"] {
     be_led_to(tab, title)
-    before = (tab.attribute(css(".visitor"), "transform"), tab.screen())
+    before = (place_on_map(tab), tab.screen())
     tab.scroll_by(css("canvas"), 0.0, 500.0)
     for key in ["enter", "escape"] {
       tab.reload()
       expect not tab.screen().contains("marry")
       tab.press(key)
       wait(1s)
-      expect (tab.attribute(css(".visitor"), "transform"), tab.screen()) == before
+      expect (place_on_map(tab), tab.screen()) == before
     }
   }
 
@@ -341,7 +330,7 @@ test "nobody can carry on in a garden that differs in anything, or in another ta
     expect_fresh_start(tab, other)
   }
 
-  expect_fresh_start(samples.open_slowly("/#{link.encode(same)}"), same)
+  expect_fresh_start(open_slowly("/#{link.encode(same)}"), same)
   tab.visit("/#{link.encode(same)}")
   expect offers(tab) == ["Carry on", "Start again"]
 }
@@ -360,9 +349,9 @@ test "two tabs in one garden each carry on with their own finds" {
 
 test "a sender can carry on after a reload, but each Try the walk starts at the gate" {
   set_time_limit(180s)
-  tab = samples.open_slowly("/")
+  tab = open_slowly("/")
   tab.resize(400, 600)
-  secret = samples.shared_secret(tab)
+  secret = shared_secret(tab)
   for _ in 0..2 {
     tab.click("Try the walk")
     expect_fresh_start(tab, secret)
@@ -406,7 +395,7 @@ fn words_on_page(tab: BrowserTab) -> List<Text> {
 
 test "a clue's words are nowhere until it's found, and then are in the guide and the tray" {
   set_time_limit(180s)
-  tab = samples.open_slowly("/#{link.encode(samples.story())}")
+  tab = open_slowly("/#{link.encode(samples.story())}")
   tab.resize(400, 600)
   expect words_on_page(tab) == []
   tab.click("Step into the garden")
@@ -461,7 +450,7 @@ test "once it's found, a clue with only words has a face, and the guide keeps th
 }
 
 fn welcome(to: Str, from: Str) -> BrowserTab {
-  samples.open_slowly("/#{link.encode(Secret { ..proposal(), to, from })}")
+  open_slowly("/#{link.encode(Secret { ..proposal(), to, from })}")
 }
 
 test "the welcome says who the message is for, and who it's from" {
