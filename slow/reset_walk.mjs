@@ -28,5 +28,5 @@ await withBrowser(async (openTab) => {
   await walk(tab, () => tab.resetGraphics(), (title) => tab.expectPicture(title, pictures[title]));
   await tab.resetGraphics();
   await tab.expectPicture("the message", pictures[titles[2]]);
-  assert.equal(await tab.run(() => document.querySelectorAll("button.find").length), 3);
+  assert.equal(await tab.count("button.find"), 3);
 });

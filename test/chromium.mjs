@@ -1,5 +1,6 @@
-// Drives the built site in a Chromium whose canvases are on an emulated GPU. A page test can't
-// restart that GPU's process: `lose_gpu` only takes WebGPU away.
+// Drives the built site in Chromium, for what a page test can't do: hear a note, follow a link into
+// a new tab, refuse to copy, or restart the GPU's process (`lose_gpu` only takes WebGPU away). The
+// canvases are on an emulated GPU.
 import { spawn } from "node:child_process";
 import { once } from "node:events";
 import { mkdtemp, readFile, rm } from "node:fs/promises";
@@ -78,9 +79,12 @@ function connect(chromium) {
   };
 }
 
+// Gives the first answer of `condition` that isn't false or missing.
 export async function until(what, condition) {
   const deadline = Date.now() + patience;
-  while (!(await condition())) {
+  for (;;) {
+    const answer = await condition();
+    if (answer) return answer;
     if (Date.now() > deadline) throw new Error(`gave up waiting until ${what}`);
     await sleep(100);
   }
@@ -95,6 +99,10 @@ function areAlike(one, other) {
 class Tab {
   static async open(send, home) {
     const { targetId } = await send("Target.createTarget", { url: "about:blank" });
+    return Tab.attach(send, home, targetId);
+  }
+
+  static async attach(send, home, targetId) {
     const { sessionId } = await send("Target.attachToTarget", { targetId, flatten: true });
     const tab = Object.assign(new Tab(), { home, sendToBrowser: send });
     tab.send = (method, params) => send(method, params, sessionId);
@@ -133,6 +141,32 @@ class Tab {
       return control !== undefined;
     };
     return until(`"${label}" can be chosen`, () => this.run(press, label));
+  }
+
+  // Clicks a link with Ctrl held, and gives the tab that opens.
+  async openInNewTab(label) {
+    const middleOf = (label) => {
+      const link = [...document.links].find((it) => it.textContent === label);
+      const { x, y, width, height } = link.getBoundingClientRect();
+      return { x: x + width / 2, y: y + height / 2 };
+    };
+    const ctrl = 2;
+    const press = { ...(await this.run(middleOf, label)), button: "left", clickCount: 1 };
+    for (const type of ["mousePressed", "mouseReleased"]) {
+      await this.send("Input.dispatchMouseEvent", { ...press, type, modifiers: ctrl });
+    }
+
+    const { targetId } = await until("a new tab opens", async () => {
+      const { targetInfos } = await this.sendToBrowser("Target.getTargets");
+      return targetInfos.find((it) => !it.attached && it.url.startsWith(this.home));
+    });
+    const tab = await Tab.attach(this.sendToBrowser, this.home, targetId);
+    await tab.send("Page.bringToFront");
+    return tab;
+  }
+
+  count(selector) {
+    return this.run((selector) => document.querySelectorAll(selector).length, selector);
   }
 
   storeDraft(code) {

@@ -1,6 +1,7 @@
 import test_tabs { BoundingBox, BrowserTab, css }
 import ./driving {
-  be_led_to, be_led_to_message, enter, open_slowly, shared_code, store_draft, store_finds,
+  be_led_to, be_led_to_message, enter, open_slowly, open_small, shared_code, store_draft,
+  store_finds,
 }
 import ./pixels { Screen }
 import ./rules/garden { grow }
@@ -272,4 +273,13 @@ test "in a window of any shape, no control takes the place of Lead me there" {
     in_its_place = tab.bounding_boxes(css("a, button")).filter(it => it.overlaps(place))
     expect (width, height, in_its_place) == (width, height, [])
   }
+}
+
+test "a damaged link's page leads to the sender's screen, which still has its draft" {
+  set_time_limit(180s)
+  tab = open_small("/")
+  tab.type("Your message", "Tea?")
+  tab.visit("/#{typo_code}x")
+  tab.click("Make a garden of your own")
+  expect tab.value("Your message") == "Tea?"
 }

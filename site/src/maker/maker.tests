@@ -1,7 +1,7 @@
 import test_tabs { BrowserTab, css, wait }
 import ../driving {
-  as_stored, be_led_to, code_after_hash, open_slowly, shared_code, shared_link, shared_secret,
-  store_as_draft, words_box,
+  as_stored, be_led_to, code_after_hash, open_maker, open_slowly, shared_code, shared_link,
+  shared_secret, store_as_draft, words_box,
 }
 import ../rules/garden
 import ../samples
@@ -156,4 +156,27 @@ test "a draft from before clues had words opens without any, and keeps its link"
 
   tab.click("Try the walk")
   expect tab.texts(css("dialog h1")) == ["Someone has hidden a message for you"]
+}
+
+test "a message of seven lines can't be sent, and isn't cut" {
+  set_time_limit(180s)
+  (tab, six_lines) = (open_maker(), "1\n2\n3\n4\n5\n6")
+  tab.type("Your message", "{six_lines}\n7")
+  for _ in 0..2 {
+    expect tab.value("Your message") == "{six_lines}\n7"
+    expect tab.texts(css(".alert")) == ["The message can have up to 6 lines."]
+    expect not tab.is_visible("Get the link")
+    tab.reload()
+  }
+
+  for key in ["ctrl+end", "backspace", "backspace"] { tab.press_in("Your message", key) }
+  expect tab.count(css(".alert")) == 0 and shared_secret(tab).message == six_lines
+}
+
+test "a link that's being shown follows another tab's edit" {
+  set_time_limit(180s)
+  (tab, second) = (open_maker(), open_maker())
+  tab.click("Get the link")
+  second.type("Your message", "Tea?")
+  expect tab.value("Link to your garden") == shared_link(second)
 }

@@ -1,7 +1,9 @@
 import test_tabs { BrowserTab, css, wait }
-import ../driving { be_led_to, enter, heading, place_on_map }
+import ../driving { be_led_to, enter, heading, open_slowly, place_on_map, store_finds }
 import ../pixels { Screen }
 import ../rules/lettering { Line }
+import ../rules/link
+import ../rules/pose { ramp }
 import ../rules/secret { Clue, Secret }
 import ../rules/sheet { Sheet }
 import ../rules/sight { Mark }
@@ -127,4 +129,16 @@ test "scraps behind a picture dim when it's found" {
   wait(3s)
   expect heading(tab) == "Clue 1 of 3"
     and bright_strangers(Screen(tab), grown.pictures[0].sheet) == 0
+}
+
+test "for someone who carries on, a found clue's words are whole from the first frame" {
+  set_time_limit(180s)
+  secret = Secret { seed: 23, clues: [Clue { words: "█████" }], message: "?" }
+  tab = open_slowly("/")
+  store_finds(tab, secret, 1)
+  tab.visit("/#{link.encode(secret)}")
+  tab.click("Carry on")
+  wait(500ms)
+  screen = Screen(tab, zoom: ramp(0.5 / 0.9, 0.0, 1.0))
+  expect solid_percent_of(screen, garden.grow(secret).pictures[0].sheet.lines[0]) > 90
 }

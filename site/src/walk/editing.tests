@@ -317,3 +317,17 @@ test "the fullest garden can be edited on a phone or a laptop, by pointer or by 
   for key in ["tab", "enter"] { tab.press(key) }
   expect tab.value("Your message") == fullest().message and shared_code(tab) == code
 }
+
+test "a saved code is the untouched sample if a full stop follows it, and otherwise is a draft" {
+  set_time_limit(180s)
+  (ending, is_draft) = each((".", false), ("", true))
+  tab = open_small("/")
+  store_as_draft(tab, as_stored(samples.question_code + ending), is_heard: false)
+  tab.reload()
+  expect shared_code(tab) == samples.question_code
+  expect stored_draft(tab) == as_stored(samples.question_code + ending)
+  walk_to_message(tab, typo_code)
+  tab.click("Edit this garden")
+  expect is_asking(tab) == is_draft
+  if not is_draft { expect_typo_draft(tab) }
+}

@@ -1,7 +1,9 @@
 // In this garden the gate is at (0, -1100), and the viewpoints are at (272, -109), (-229, 651)
 // and (949, -488). The figures below were worked out from those by hand.
 import test_tabs { BrowserTab, becomes_true, css, wait }
-import ../driving { advice, be_led_to, enter, heading, open_slowly, place_on_map, shared_secret }
+import ../driving {
+  advice, be_led_to, enter, heading, open_slowly, open_small, place_on_map, shared_secret,
+}
 import ../pixels { Screen, ink_along }
 import ../rules/link
 import ../rules/stamps { Stamp }
@@ -478,4 +480,19 @@ test "a name that runs from the right keeps its place in the welcome" {
   expect tab.count(css("h1:dir(ltr) span:dir(ltr) bdi:dir(rtl)")) == 1
   expect to.x + to.width < sender.x or to.y + to.height / 2.0 < sender.y
   expect from.x > sender.x + 20.0
+}
+
+test "a visitor who steps off the message's spot has found everything, and can go back to it" {
+  set_time_limit(180s)
+  tab = open_small("/#{samples.question_code}")
+  expect tab.has_text(css("dialog"), "from 1 spot in this garden")
+  tab.click("Step into the garden")
+  be_led_to(tab, "Will you marry me?")
+  tab.key_down("down")
+  wait(1s)
+  tab.key_up("down")
+  expect heading(tab) == "You’ve found everything" and advice(tab) == "Stay as long as you like."
+  expect tab.is_visible("Edit this garden") and not tab.is_visible("Lead me there")
+  tab.click("Go back to the message")
+  expect becomes_true(25s, () => heading(tab) == "Will you marry me?")
 }
