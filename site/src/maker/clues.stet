@@ -119,10 +119,10 @@ view Tools() {
   live has_none = draft.board.cards.is_empty()
 
   <div class="tools">
-    <Tool label="Undo" disabled={not draft.can_undo} on.click={draft.step_back()}>
+    <Tool label="Undo" disabled={not draft.can_undo} on.click={draft.undo()}>
       <Icon name={icons.undo_2}/>
     </Tool>
-    <Tool label="Redo" disabled={not draft.can_redo} on.click={draft.step_forward()}>
+    <Tool label="Redo" disabled={not draft.can_redo} on.click={draft.redo()}>
       <Icon name={icons.redo_2}/>
     </Tool>
     <Tool label="Clear the pad" disabled={@has_none} on.click={draft.redraw(Drawing {})}>

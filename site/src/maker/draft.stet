@@ -1,8 +1,8 @@
 // The garden that's being made, which is kept in the browser from one visit to the next.
 import storage
 import extra/sortable
-import extra/undo { History }
 import ../rules/board { Board }
+import ../rules/board_history { BoardHistory }
 import ../rules/link
 import ../rules/pencil
 import ../rules/secret { Drawing, Secret, Stroke, most_dots }
@@ -20,15 +20,12 @@ live saved = storage.slot(storage_key, "", on.outside_change: load())
 
 var draft = Draft(link.decode(@saved.value) else example())
 var is_untouched = link.decode(@saved.value) is none or @saved.value.ends_with(untouched_mark)
-var history = History<Board>.new()
+var history = BoardHistory()
 pub var times_replaced = 0
 pub var times_forgotten = 0
 
-// A run of typing in a clue is one step, which goes into the history when the run ends.
-var before_typing: Board? = none
-live has_typed = @before_typing is some(before) and before != @draft.board
-pub live can_undo = @has_typed or @history.can_undo()
-pub live can_redo = not @has_typed and @history.can_redo()
+pub live can_undo = @history.can_undo(@draft.board)
+pub live can_redo = @history.can_redo(@draft.board)
 
 // These are as they were typed. In the secret, a box with nothing to see is empty.
 pub live board = @draft.board
@@ -76,8 +73,7 @@ fn load() {
 // The history is cleared, or Undo would erase another tab's work, or bring back a forgotten garden.
 fn replace_with(other: Secret) {
   @draft = Draft(other)
-  @history.clear()
-  @before_typing = none
+  @history = BoardHistory()
   @times_replaced += 1
 }
 
@@ -148,23 +144,14 @@ pub fn replant() {
 }
 
 pub fn set_words(words: Str) {
-  if @before_typing is none { @before_typing = @draft.board }
-  @draft.board.reword(words)
+  @history.type_words(edit @draft.board, words)
   save_edit()
 }
 
-pub fn end_typing() {
-  if @before_typing.take() is some(before) and before != @draft.board { @history.record(before) }
-}
+pub fn end_typing() { @history.end_typing(@draft.board) }
 
 fn change_board(change: fn(edit Board)) {
-  end_typing()
-  var changed = @draft.board
-  change(edit changed)
-  if changed == @draft.board { return }
-  @history.record(@draft.board)
-  @draft.board = changed
-  save_edit()
+  if @history.change(edit @draft.board, change) { save_edit() }
 }
 
 pub fn choose_clue(id: Int) {
@@ -194,12 +181,10 @@ pub fn add_stroke(stroke: Stroke) -> Bool {
   room == dots.size
 }
 
-pub fn step_back() {
-  end_typing()
+pub fn undo() {
   if @history.undo(edit @draft.board) { save_edit() }
 }
 
-pub fn step_forward() {
-  end_typing()
+pub fn redo() {
   if @history.redo(edit @draft.board) { save_edit() }
 }

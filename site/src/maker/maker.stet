@@ -20,8 +20,8 @@ pub view Maker() {
   // As with the buttons, the preview turns to the clue.
   fn press_key(event: KeyEvent) {
     match undoing.step_for(event) {
-      some(:back) if draft.can_undo => draft.step_back()
-      some(:forward) if draft.can_redo => draft.step_forward()
+      some(:back) if draft.can_undo => draft.undo()
+      some(:forward) if draft.can_redo => draft.redo()
       else => return
     }
 
