@@ -49,7 +49,7 @@ pub view Clues(...section) {
     </Sortable>
     if draft.board.chosen() is some(clue) {
       // The key keeps the box's own undo from bringing in another clue's words, or forgotten ones.
-      <Words key="{draft.times_replaced} {draft.board.chosen_id}" words={clue.words}/>
+      <Words key="{draft.key_for_boxes} {draft.board.chosen_id}" words={clue.words}/>
     }
     <div class="easel">
       <Papers chosen={edit @paper}/>

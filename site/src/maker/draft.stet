@@ -1,31 +1,27 @@
-// The garden that's being made, which is kept in the browser from one visit to the next.
-import storage
+// The garden that's being made, and all the ways that it can be edited or replaced.
 import extra/sortable
 import ../rules/board { Board }
 import ../rules/board_history { BoardHistory }
+import ../rules/drafting { Draft }
 import ../rules/link
 import ../rules/pencil
 import ../rules/secret { Drawing, Secret, Stroke, most_dots }
 import ../rules/stamps { Stamp }
 import ../walk/progress
+import ./saving
 
-const storage_key = "draft"
+live store = saving.store(on.outside_change: load())
 
-// This follows the saved code of a sample that hasn't been edited. `link.decode` skips it.
-const untouched_mark = "."
-
-data Draft { seed: u16, board: Board, message: Text, to: Text, from: Text }
-
-live saved = storage.slot(storage_key, "", on.outside_change: load())
-
-var draft = Draft(link.decode(@saved.value) else example())
-var is_untouched = link.decode(@saved.value) is none or @saved.value.ends_with(untouched_mark)
+var draft = @store.read() else sample()
 var history = BoardHistory()
-pub var times_replaced = 0
-pub var times_forgotten = 0
 
-pub live can_undo = @history.can_undo(@draft.board)
-pub live can_redo = @history.can_redo(@draft.board)
+// A view starts over when its key changes. The boxes do so whenever the draft is replaced, since
+// the browser's own undo would bring back what they held.
+pub var key_for_boxes = 0
+
+// The dialog that shows the link only starts over, and so closes, when the garden is forgotten. It
+// stays open through another tab's edit, and shows the new link.
+pub var key_for_link = 0
 
 // These are as they were typed. In the secret, a box with nothing to see is empty.
 pub live board = @draft.board
@@ -35,91 +31,59 @@ pub live from = @draft.from
 pub live secret = @draft.as_typed().tidied()
 pub live code = link.encode(@secret)
 
-fn Draft.new(secret: Secret) -> Draft {
-  claim result.as_typed() == secret
-  claim result.board.chosen() == secret.clues.first()
+pub live can_undo = @history.can_undo(@draft.board)
+pub live can_redo = @history.can_redo(@draft.board)
 
-  Draft {
-    seed: secret.seed,
-    board: Board(secret.clues),
-    message: secret.message,
-    to: secret.to,
-    from: secret.from,
-  }
-}
-
-fn Draft.as_typed(self) -> Secret {
-  clues = @board.cards.map(card => card.clue)
-  Secret { seed: @seed, clues, message: @message, to: @to, from: @from }
-}
-
-fn example() -> Secret {
+fn sample() -> Draft {
   clues = [Stamp.cup, Stamp.boat, Stamp.ring].map(stamp => stamp.clue())
-  Secret { seed: any_seed(), clues, message: "Will you marry me?" }
+  Draft(
+    Secret { seed: any_seed(), clues, message: "Will you marry me?" },
+    is_untouched_sample: true,
+  )
 }
 
 fn any_seed() -> u16 { u16(Random.below(65_536)) }
 
-fn load() {
-  if Storage.get(:local, storage_key) is none {
-    start_over()  // It has been forgotten.
-    return
-  }
-
-  replace_with(link.decode(@saved.value) else return)
-  @is_untouched = @saved.value.ends_with(untouched_mark)
-}
-
 // The history is cleared, or Undo would erase another tab's work, or bring back a forgotten garden.
-fn replace_with(other: Secret) {
-  @draft = Draft(other)
+fn replace_with(take other: Draft) {
+  @draft = other
   @history = BoardHistory()
-  @times_replaced += 1
-}
-
-// A tab that was frozen, or left for another page, may not have heard that its garden is forgotten.
-task catch_up {
-  loop {
-    await Window.wait_for(["visibilitychange", "pageshow"])
-    @saved.read_again()
-  }
+  @key_for_boxes += 1
 }
 
 fn start_over() {
-  replace_with(example())
-  @is_untouched = true
-  @times_forgotten += 1
+  replace_with(sample())
+  @key_for_link += 1
 }
 
-// A slot sets aside any text that it couldn't read, under a key that begins with its own.
+// Follows another tab, unless what it has saved is damaged.
+fn load() {
+  if @store.is_empty() { start_over() } else if @store.read() is some(saved) { replace_with(saved) }
+}
+
 pub fn forget() {
   progress.forget(@secret)
-  for key in Storage.keys(:local) {
-    if key.cut('.').0 == storage_key { _ = Storage.set(:local, key, none) }
-  }
-
+  @store.erase()
   start_over()
 }
 
 // Another tab may have begun a draft that this one hasn't heard of.
 pub fn is_only_the_sample() -> Bool {
-  @saved.read_again()
-  @is_untouched
+  @store.catch_up()
+  @draft.is_untouched_sample
 }
 
 // Makes a link's garden the draft.
 pub fn adopt(linked: Secret) {
-  replace_with(linked)
-  save_edit()
+  replace_with(Draft(linked))
+  save()
 }
 
 // Even the sample is saved when it's tried or sent, so that it keeps its planting.
-pub fn save() {
-  @saved.set(if @is_untouched { @code + untouched_mark } else { @code })
-}
+pub fn save() { @store.write(@code, @draft.is_untouched_sample) }
 
 fn save_edit() {
-  @is_untouched = false
+  @draft.is_untouched_sample = false
   save()
 }
 

@@ -40,9 +40,8 @@ pub view Maker() {
           "Hide a message in a garden of confetti. It can only be read from one spot, and your clues lead there."
         </p>
       </header>
-      // The keys take a forgotten garden out of the boxes' own undo, and close its link.
       <Message
-        key={draft.times_replaced}
+        key={draft.key_for_boxes}
         on.focusin={@is_on_clues = false}
         on.input={@is_on_clues = false}
       />
@@ -52,7 +51,7 @@ pub view Maker() {
         on.pointerdown={@is_on_clues = true}
       />
       <Forgetting/>
-      <Sending key={draft.times_forgotten}/>
+      <Sending key={draft.key_for_link}/>
     </div>
     <Preview secret={draft.secret} picture={@clue_shown else draft.secret.clues.size}>
       <button on.click={draft.replant()}><Icon name={icons.shuffle}/>"Replant"</button>
