@@ -42,7 +42,7 @@ pub fn Shot.follow(edit self, garden: Garden, hunt: Hunt, elapsed: F64, is_still
   // Night falls as the pictures are found.
   @night = blend(@night, F64(@found) / F64(garden.pictures.size), elapsed / 2.0)
   if not is_still { @seconds += elapsed }
-  if @found == garden.pictures.size {
+  if hunt.has_found_all(garden) {
     @celebration = if is_still { seconds_to_fill_sky } else { @celebration + elapsed }
   }
 }

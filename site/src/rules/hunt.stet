@@ -42,6 +42,13 @@ pub fn Hunt.resumed(garden: Garden, found: Size) -> Hunt {
   Hunt { pose: Pose.at(garden.viewpoint(found - 1)), found, errand: none }
 }
 
+// The message is the last to be found.
+pub fn Hunt.has_found_all(self, garden: Garden) -> Bool {
+  claim result == (@goal(garden) is none)
+
+  @found >= garden.pictures.size
+}
+
 // Where the next picture is seen from, or none once they've all been found.
 pub fn Hunt.goal(self, garden: Garden) -> Pose? {
   garden.grounds.viewpoints.get(@found).map(viewpoint => Pose.at(viewpoint))

@@ -1,25 +1,24 @@
 // The screen for someone who has opened a link.
 import browser
 import icons { Icon }
-import router
 import unicode
 import extra/gestures { Pointers }
 import widgets/dialog
-import ../doodle { Face }
 import ../frames
-import ../maker/draft
 import ../paint/camera { Camera }
 import ../paint/scene { Scene }
 import ../paint/staging { Shot }
 import ../plan { Plan }
+import ../rules/editing
 import ../rules/garden { Garden, grow }
 import ../rules/guide
 import ../rules/hunt { Hunt }
-import ../rules/secret { Clue, Secret, character_count }
+import ../rules/secret { Secret, character_count }
 import ./chime
 import ./keys
 import ./progress
 import ./scroller { Scroller }
+import ./tray { Tray }
 import ./trial
 
 // A drag from the top of the screen to the bottom walks this many centimeters.
@@ -54,13 +53,6 @@ pub view Walk(secret: Secret, is_own: Bool) {
     @has_entered = true
   }
 
-  fn edit_garden() {
-    if draft.is_only_the_sample() or await ask_to_replace() {
-      draft.adopt(secret)
-      router.push("#")
-    }
-  }
-
   fn play(canvas: HTMLCanvasElement) {
     var scene = Scene(@garden)
     var last_frame: F64? = none
@@ -74,7 +66,7 @@ pub view Walk(secret: Secret, is_own: Bool) {
     @hunt.advance(@garden, keys.steering(@held_keys, @pointers.count() > 0), seconds)
     if @hunt.found > @shot.found {
       progress.remember(secret, @hunt.found)
-      chime.ring(@shot.found, @hunt.goal(@garden) is none)
+      chime.ring(@shot.found, @hunt.has_found_all(@garden))
     }
 
     @shot.follow(@garden, @hunt, seconds, frames.prefers_stillness())
@@ -138,28 +130,12 @@ pub view Walk(secret: Secret, is_own: Bool) {
     ></canvas>
     if @has_entered {
       <Plan grounds={@garden.grounds} known={@hunt.found} visitor={@hunt.pose}/>
-      <nav class="glass" aria-label="What you’ve found">
-        <Finds clues={secret.clues} found={@hunt.found} on.choose={@hunt.visit(@garden, value)}/>
-        <button
-          class="ghost icon"
-          aria-label="Chimes"
-          aria-pressed={chime.is_on}
-          on.click={chime.toggle()}
-        >
-          <Icon name={if chime.is_on { icons.volume_2 } else { icons.volume_x }}/>
-        </button>
-        // The sender's screen gives away the message and the clues' words.
-        has_found_all = @hunt.goal(@garden) is none
-        if is_own and (has_found_all or trial.is_on) {
-          <a class="back button ghost" href="#" aria-label="Back to editing">
-            <Icon name={icons.pencil}/><span>"Back to editing"</span>
-          </a>
-        } else if has_found_all {
-          <button class="back ghost" aria-label="Edit this garden" on.click={await edit_garden()}>
-            <Icon name={icons.pencil}/><span>"Edit this garden"</span>
-          </button>
-        }
-      </nav>
+      <Tray
+        secret={secret}
+        found={@hunt.found}
+        pencil={editing.pencil_for(@hunt.has_found_all(@garden), is_own, trial.is_on)}
+        on.choose={@hunt.visit(@garden, value)}
+      />
       <Guide garden={@garden} hunt={@hunt} on.lead={@hunt.visit(@garden, @hunt.found)}/>
     } else {
       <Welcome
@@ -175,36 +151,6 @@ pub view Walk(secret: Secret, is_own: Bool) {
   </main>
 }
 
-fn ask_to_replace() -> Bool {
-  await dialog.confirm(
-    "Replace your draft?",
-    detail: "This garden will take its place, and your draft will be lost. Links that you’ve "
-      + "already copied still work.",
-    accept: "Replace it",
-    is_destructive: true,
-  )
-}
-
-view Finds(clues: [Clue], found: Int, on.choose: Size) {
-  for picture in 0..=clues.size {
-    if picture >= found {
-      <span class="find unfound" role="img" aria-label="Not found yet">"?"</span>
-    } else if clues.get(picture) is some(clue) {
-      <button
-        class="find ghost"
-        aria-label="Go back to clue {picture + 1}{if clue.words.is_empty() { "" } else { ": {clue.words}" }}"
-        on.click={on.choose(picture)}
-      >
-        <Face clue={clue}/>
-      </button>
-    } else {
-      <button class="find ghost" aria-label="Go back to the message" on.click={on.choose(picture)}>
-        "★"
-      </button>
-    }
-  }
-}
-
 view Guide(garden: Garden, hunt: Hunt, on.lead) {
   live guidance = guide.guidance(garden, hunt)
 
@@ -216,10 +162,10 @@ view Guide(garden: Garden, hunt: Hunt, on.lead) {
       if not @guidance.words.is_empty() { <blockquote dir="auto">{@guidance.words}</blockquote> }
       <p>{@guidance.detail}</p>
     </Scroller>
-    if hunt.found < garden.pictures.size {
-      <button on.click={on.lead()}><Icon name={icons.footprints}/>"Lead me there"</button>
-    } else {
+    if hunt.has_found_all(garden) {
       <a class="invitation" href="#">"Hide a message of your own"</a>
+    } else {
+      <button on.click={on.lead()}><Icon name={icons.footprints}/>"Lead me there"</button>
     }
   </footer>
 }

@@ -6,6 +6,7 @@ import ../driving {
 }
 import ../pixels { Screen, ink_along }
 import ../rules/link
+import ../rules/secret { Clue }
 import ../rules/stamps { Stamp }
 import ../samples { proposal }
 
