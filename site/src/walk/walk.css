@@ -1,8 +1,5 @@
 .walk { position: fixed; inset: 0; outline: none; }
 
-canvas { display: block; width: 100%; height: 100%; touch-action: none; cursor: grab; }
-canvas:active { cursor: grabbing; }
-
 .guide {
   --lift: max(1rem, env(safe-area-inset-bottom));
   position: absolute;

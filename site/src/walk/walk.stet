@@ -1,150 +1,49 @@
 // The screen for someone who has opened a link.
-import browser
 import icons { Icon }
 import unicode
-import extra/gestures { Pointers }
 import widgets/dialog
-import ../frames
-import ../paint/camera { Camera }
-import ../paint/scene { Scene }
-import ../paint/staging { Shot }
 import ../plan { Plan }
 import ../rules/editing
-import ../rules/garden { Garden, grow }
+import ../rules/garden { Garden }
 import ../rules/guide
 import ../rules/hunt { Hunt }
 import ../rules/secret { Secret, character_count }
-import ./chime
 import ./keys
-import ./progress
 import ./scroller { Scroller }
 import ./tray { Tray }
 import ./trial
-
-// A drag from the top of the screen to the bottom walks this many centimeters.
-const full_drag = 900.0
-
-const centimeters_per_wheel_pixel = 0.4
+import ./viewport { Viewport }
+import ./visiting
 
 // Names that have more characters than this between them are set in smaller type.
 const short_names = 14
 
 // `is_own` is true if the garden is this browser's draft.
 pub view Walk(secret: Secret, is_own: Bool) {
-  live garden = grow(secret)
-  var hunt = Hunt(@garden)
-  var shot = Shot { pose: @hunt.pose }
-  var held_keys = List<Text>()
-  var pointers = Pointers()
-  var has_entered = false
-  var earlier_finds = progress.finds_in(secret)
-
-  fn enter() {
-    if @earlier_finds > 0 {
-      @hunt = Hunt.resumed(@garden, @earlier_finds)
-      @shot.found = @hunt.found  // These have had their chimes.
-    }
-
-    @has_entered = true
-  }
-
-  fn start_again() {
-    progress.forget(secret)
-    @has_entered = true
-  }
-
-  fn play(canvas: HTMLCanvasElement) {
-    var scene = Scene(@garden)
-    var last_frame: F64? = none
-    loop {
-      advance(await frames.next(edit last_frame))
-      scene.paint(canvas, @shot)
-    }
-  }
-
-  fn advance(seconds: F64) {
-    @hunt.advance(@garden, keys.steering(@held_keys, @pointers.count() > 0), seconds)
-    if @hunt.found > @shot.found {
-      progress.remember(secret, @hunt.found)
-      chime.ring(@shot.found, @hunt.has_found_all(@garden))
-    }
-
-    @shot.follow(@garden, @hunt, seconds, frames.prefers_stillness())
-  }
-
-  fn press_key(event: KeyEvent) {
-    if keys.move_for(event.code) is none or event.ctrl or event.meta or event.alt { return }
-    event.prevent_default()
-    if not @held_keys.has(event.code) { @held_keys.push(event.code) }
-  }
-
-  // A Mac doesn't report keys that are let go while Command is down.
-  fn release_key(event: KeyEvent) {
-    @held_keys.retain(code => code != event.code and event.key != "Meta")
-  }
-
-  fn camera_for(event: PointerEvent) -> Camera {
-    Camera(@hunt.pose, event.width, event.height, @shot.spotlight.strength())
-  }
-
-  fn drag(event: PointerEvent) {
-    motion = @pointers.move(event) else return
-    @hunt.nudge(@garden, -motion.dx / camera_for(event).focal, motion.dy / event.height * full_drag)
-  }
-
-  fn lift(event: PointerEvent) {
-    is_tap = @pointers.lift(event)
-    if is_tap {
-      @hunt.stroll_to(@garden, camera_for(event).ground_at(event.x, event.y))
-    }
-  }
-
-  // A key or a button that's let go in another window is never reported.
-  task let_go {
-    loop {
-      await Window.wait_for(["blur"])
-      @held_keys.clear()
-      @pointers = Pointers()
-    }
-  }
+  live visit = visiting.visit(secret)
+  live held_keys = keys.held()
+  live found = @visit.hunt.found
+  live pencil = editing.pencil_for(@visit.hunt.has_found_all(@visit.garden), is_own, trial.is_on)
 
   <main
     class="walk stage dark"
     tabindex="-1"
-    on.keydown={press_key(event)}
-    on.keyup={release_key(event)}
+    on.keydown={@held_keys.press(event)}
+    on.keyup={@held_keys.release(event)}
   >
-    <canvas
-      role="img"
-      aria-label="A garden of hanging scraps"
-      on.mount={await play(element)}
-      on.pointerdown={if event.button == 0 { @pointers.press(event) }}
-      on.pointermove={drag(event)}
-      on.pointerup={lift(event)}
-      on.pointercancel={@pointers.cancel(event)}
-      on.wheel={
-        if not event.ctrl {
-          @hunt.nudge(@garden, 0.0, -event.dy * centimeters_per_wheel_pixel)
-        }
-      }
-    ></canvas>
-    if @has_entered {
-      <Plan grounds={@garden.grounds} known={@hunt.found} visitor={@hunt.pose}/>
-      <Tray
-        secret={secret}
-        found={@hunt.found}
-        pencil={editing.pencil_for(@hunt.has_found_all(@garden), is_own, trial.is_on)}
-        on.choose={@hunt.visit(@garden, value)}
-      />
-      <Guide garden={@garden} hunt={@hunt} on.lead={@hunt.visit(@garden, @hunt.found)}/>
+    <Viewport visit={@visit} held_keys={@held_keys}/>
+    if @visit.has_entered {
+      <Plan grounds={@visit.garden.grounds} known={@found} visitor={@visit.hunt.pose}/>
+      <Tray secret={secret} found={@found} pencil={@pencil} on.choose={@visit.lead_to(value)}/>
+      <Guide garden={@visit.garden} hunt={@visit.hunt} on.lead={@visit.lead_to(@found)}/>
     } else {
       <Welcome
         to={secret.to}
         from={secret.from}
-        picture_count={@garden.pictures.size}
-        is_returning={@earlier_finds > 0}
-        on.enter={enter()}
-        on.start_again={start_again()}
+        picture_count={@visit.garden.pictures.size}
+        is_returning={@visit.earlier_finds > 0}
+        on.enter={@visit.enter()}
+        on.start_again={@visit.start_again()}
       />
     }
     <dialog.ConfirmDialog/>

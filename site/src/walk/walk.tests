@@ -5,6 +5,7 @@ import ../driving {
   advice, be_led_to, enter, heading, open_slowly, open_small, place_on_map, shared_secret,
 }
 import ../pixels { Screen, ink_along }
+import ../rules/garden { grow }
 import ../rules/link
 import ../rules/secret { Clue }
 import ../rules/stamps { Stamp }
