@@ -21,16 +21,12 @@ claim before draft.adopt(_) {
 claim never uses draft.replace_with except [draft.adopt, draft.load, draft.forget]
 
 view Page() {
-  live fragment = link.fragment_of(router.url)
-  live code = link.code_in(@fragment).utf8_lossy()
-  live shared = link.decode(@fragment)
+  live destination = link.destination_of(router.url)
 
-  if @code.is_empty() {
-    <Maker/>
-  } else if @shared is some(secret) and secret.problem() is none {
-    <Walk key={@code} secret={secret.tidied()} is_own={secret.tidied() == draft.secret}/>
-  } else {
-    <DamagedLink/>
+  match @destination {
+    :maker => <Maker/>
+    :walk(code, secret) => <Walk key={code} secret={secret} is_own={secret == draft.secret}/>
+    :damaged => <DamagedLink/>
   }
 }
 

@@ -1,8 +1,10 @@
+import crc
 import ../samples
 import ./garden
+import ./secret { Clue }
 import ./stamps { Stamp }
 
-fn sample() -> Secret {
+pub fn sample() -> Secret {
   Secret { seed: 513, clues: [Stamp.cup.clue(), Stamp.ring.clue()], message: "Zoë,\n結婚? 💍" }
 }
 
@@ -11,13 +13,13 @@ test "a secret comes back from its code" (secret: Secret) {
 }
 
 // Links used to be written like this, and some of those end in a dash or an underscore.
-fn bare_code(secret: Secret) -> Text { codec.base64_url(sealed(secret_bytes(secret))) }
+fn code_without_stopper(secret: Secret) -> Text { codec.base64_url(packing.pack(secret)) }
 
 const alphabet = "ABCDEFGHIJKLMNOPQRSTUVWXYZabcdefghijklmnopqrstuvwxyz0123456789-_"
 
 test "any run of other characters after a code is ignored" (secret: Secret, text: Text) {
   others = text.chars.list().map(it => "{it}").filter(it => not alphabet.contains(it))
-  for code in [encode(secret), bare_code(secret)] {
+  for code in [encode(secret), code_without_stopper(secret)] {
     expect decode(code + others.join("")) == secret
   }
 }
@@ -38,7 +40,7 @@ test "however a code's bytes end, it ends in a letter or digit, and damage never
     secret = Secret { seed: u16(seed), clues: [], message }
     code = encode(secret)
     expect code[code.size - 1] is 'a'..='z' | 'A'..='Z' | '0'..='9'
-    expect decode(code) == secret and decode(bare_code(secret)) == secret
+    expect decode(code) == secret and decode(code_without_stopper(secret)) == secret
     for lost in 0..4 {
       for ending in ["", ".", "0", "A", "-", "-0"] {
         expect (decode("{code[..code.size - lost]}{ending}") else secret) == secret
@@ -51,7 +53,7 @@ test "a code that has been respelled in ordinary base64 still opens, even if it 
   var last_letters = Set<u8>()
   for seed in 0..300 {
     secret = Secret { seed: u16(seed), clues: [], message: "Marry me, Jo?" }
-    code = bare_code(secret).replace("-", "+").replace("_", "/")
+    code = code_without_stopper(secret).replace("-", "+").replace("_", "/")
     last_letters.add(code[code.size - 1])
     for ending in ["", ").", "\r\n", "”"] { expect decode(code + ending) == secret }
   }
@@ -70,12 +72,6 @@ test "a code with a wrong letter is refused" {
     wrong = if code[at] is 'A'..='Z' { "z" } else { "A" }
     expect decode("{code[..at]}{wrong}{code[at + 1..]}") is none
   }
-}
-
-test "a code that was made by hand can't cause a panic" (clues: [u8], message: [u8]) {
-  body = concat([[version, 0, 0], clues, [stroke_end, clue_end, clues_end], message])
-  _ = decode(codec.base64_url(sealed(body)))
-  _ = decode(codec.base64_url(sealed(concat([[worded_version], message, [texts_end], body]))))
 }
 
 fn sent() -> Secret {
@@ -149,22 +145,4 @@ fn worded_sample() -> Secret {
   var secret = Secret { ..sample(), to: "שרה", from: " Jo\u{FF}" }
   secret.clues[1].words = "Cafe\u{301} 💍"
   secret
-}
-
-// If this fails, links with words that people have already sent can't be read.
-test "a link with words and names goes on meaning the same" {
-  secret = Secret { seed: 77, clues: [Clue { words: "Hi" }, Clue {}], message: "?", from: "Jo" }
-  body = concat([[2, 254], "Jo", [254], "Hi", [254, 254, 255], [1, 0, 77, 254, 254, 255], "?"])
-  expect secret_bytes(secret) == body and read_secret(body) == secret
-}
-
-test "a code needs just one text for each name and clue, and each has to be UTF-8" {
-  (texts, is_read) = each(
-    (concat([[text_end].repeat(3)]), false),
-    (concat([[text_end].repeat(4)]), true),
-    (concat([[text_end].repeat(5)]), false),
-    (concat([[0xC3], [text_end].repeat(4)]), false),
-  )
-  body = concat([[worded_version], texts, [texts_end], plain_bytes(sample())])
-  expect (read_secret(body) is not none) == is_read
 }

@@ -36,7 +36,9 @@ pub view Viewport(visit: visiting.visit, held_keys: keys.held) {
 
   fn lift(event: PointerEvent) {
     is_tap = @pointers.lift(event)
-    if is_tap { visit.stroll_to(camera_for(event).ground_at(event.x, event.y)) }
+    if is_tap {
+      visit.stroll_to(camera_for(event).ground_at(event.x, event.y))
+    }
   }
 
   // A pointer that's lifted in another window is never reported.
