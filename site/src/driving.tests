@@ -97,3 +97,5 @@ pub fn be_led_to_message(tab: BrowserTab) {
   tab.click("Lead me there")
   expect becomes_true(25s, () => tab.is_visible("You’re standing exactly here."))
 }
+
+pub fn dialog_buttons(tab: BrowserTab) -> List<Text> { tab.texts(css("dialog button")) }

@@ -15,6 +15,8 @@ pub const house_and_star_code =
 pub const typo_code = "AlNhbf5Kb_5PdXIgZmlyc3QgZmxhdP5OZWFybHkgdGhlcmX-_wEATQMoKHjIyCjIbihuyMj9_v7_"
   + "V2lsbCB5b3UgbWFyeSBtZT_fTTvE"
 
+// In this garden the gate is at (0, -1100), and the viewpoints are at (272, -109), (-229, 651)
+// and (949, -488). The tests that walk it have figures that were worked out from those by hand.
 pub fn proposal() -> Secret {
   Secret { seed: 14, clues: [Stamp.house.clue(), Stamp.ring.clue()], message: "Zoë, marry me? 💍" }
 }

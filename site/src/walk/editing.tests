@@ -1,8 +1,8 @@
 // Editing a garden from its link.
 import test_tabs { BrowserTab, TabStorageArea, becomes_true, css, wait }
 import ../driving {
-  as_stored, be_led_to, forget_garden, heading, open_small, place_on_map, secret_in, shared_code,
-  shared_secret, store_as_draft, store_finds, stored_draft, words_box,
+  as_stored, be_led_to, dialog_buttons, forget_garden, heading, open_small, place_on_map, secret_in,
+  shared_code, shared_secret, store_as_draft, store_finds, stored_draft, words_box,
 }
 import ../rules/link
 import ../rules/secret { Clue, Dot, Drawing, Paper, Secret, Stroke }
@@ -99,7 +99,7 @@ test "a draft is only replaced after a yes, and then no tab's undo brings any of
   walk = (second.address(), second.screen(), place_on_map(second))
   for is_by_key in [false, true] {
     second.click("Edit this garden")
-    expect is_asking(second) and second.texts(css("dialog button")) == ["Cancel", "Replace it"]
+    expect is_asking(second) and dialog_buttons(second) == ["Cancel", "Replace it"]
     for words in ["your draft will be lost", "already copied still work"] {
       expect second.has_text(css("dialog"), words)
     }
