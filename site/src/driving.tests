@@ -46,6 +46,16 @@ pub fn secret_in(code: Str) -> Secret {
   link.decode(code) else panic("the link should be readable")
 }
 
+// Drags the mouse through these places on the pad.
+pub fn draw(tab: BrowserTab, places: [(Int, Int)]) {
+  for index, (x, y) in places {
+    tab.point_at(css(".pad"), F64(x), F64(y))
+    if index == 0 { tab.pointer_down() }
+  }
+
+  tab.pointer_up()
+}
+
 pub fn forget_garden(tab: BrowserTab) {
   for control in ["Forget this garden", "Forget it"] { tab.click(control) }
 }
@@ -67,10 +77,18 @@ pub fn store_draft(tab: BrowserTab, secret: Secret) {
   store_as_draft(tab, as_stored(link.encode(secret)))
 }
 
+pub fn open_as_draft(secret: Secret) -> BrowserTab {
+  tab = open_slowly("/")
+  store_draft(tab, secret)
+  tab
+}
+
 // The tab can then carry on in that garden, which is quicker than walking there.
 pub fn store_finds(tab: BrowserTab, secret: Secret, found: Int) {
   tab.store(:session, "walk", bookmark.after(secret, found))
 }
+
+pub fn caption(tab: BrowserTab) -> Text { tab.texts(css("figcaption strong")).join("") }
 
 pub fn enter(secret: Secret) -> BrowserTab {
   tab = open_slowly("/#{link.encode(secret)}")

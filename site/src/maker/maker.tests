@@ -1,9 +1,8 @@
-import test_tabs { BrowserTab, css, wait }
+import test_tabs { css }
 import ../driving {
   as_stored, be_led_to, code_after_hash, open_maker, open_slowly, shared_code, shared_link,
   shared_secret, store_as_draft, words_box,
 }
-import ../rules/garden
 import ../samples
 
 with test_tabs
@@ -68,17 +67,6 @@ test "a garden can be made when the browser's storage is full" {
   tab.set_storage_full(true)
   tab.type("Your message", "Tea?")
   expect shared_secret(tab).message == "Tea?"
-}
-
-test "the preview opens on confetti, gathers it, and counts the scraps" {
-  set_time_limit(180s)
-  tab = open_slowly("/")
-  expect tab.is_visible("The message, off its spot")
-  wait(5s)
-  expect tab.is_visible("The message, from its spot")
-  expect tab.texts(css(".stop")) == ["1", "2", "3", "★"]
-  scraps = garden.grow(shared_secret(tab)).pictures.flat_map(picture => picture.scraps)
-  expect tab.is_visible("{scraps.size.with_commas()} scraps hang in this garden")
 }
 
 test "a box that holds only a pasted zero-width space has no message to send" {

@@ -1,11 +1,20 @@
 import test_tabs { BrowserTab, css, open_blank_tab, wait }
-import ../driving { open_maker }
+import ../driving { caption, open_maker, open_slowly, shared_secret }
 import ../pixels { Screen }
 import ../rules/lettering { set_lines }
 
 with test_tabs
 
-fn caption(tab: BrowserTab) -> Text { tab.texts(css("figcaption strong")).join("") }
+test "the preview opens on confetti, gathers it, and counts the scraps" {
+  set_time_limit(180s)
+  tab = open_slowly("/")
+  expect tab.is_visible("The message, off its spot")
+  wait(5s)
+  expect tab.is_visible("The message, from its spot")
+  expect tab.texts(css(".stop")) == ["1", "2", "3", "★"]
+  scraps = grow(shared_secret(tab)).pictures.flat_map(picture => picture.scraps)
+  expect tab.is_visible("{scraps.size.with_commas()} scraps hang in this garden")
+}
 
 // Which places in the room for "…" have ink.
 fn ink_in_ellipsis(tab: BrowserTab) -> List<Bool> {

@@ -1,16 +1,89 @@
-import test_tabs { BrowserTab, css }
-import ../driving { open_maker, stored_draft, words_box }
+// Undo and Redo, by their buttons and by their keys.
+import test_tabs { BrowserTab, css, wait }
+import ../driving { caption, draw, open_maker, open_slowly, shared_secret, stored_draft, words_box }
+import ../rules/secret { Clue }
+import ../rules/stamps { Stamp }
 
 with test_tabs
 
 const question = "Move in with me?"
 
-fn draw_stroke(tab: BrowserTab) {
-  tab.point_at(css(".pad"), 20.0, 20.0)
-  tab.pointer_down()
-  tab.point_at(css(".pad"), 100.0, 20.0)
-  tab.pointer_up()
+test "stamping and removing can be undone and redone, and what's undone is saved" {
+  set_time_limit(180s)
+  tab = open_slowly("/")
+  for button in ["Clue 2", "Heart", "Heart", "Remove this clue"] { tab.click(button) }
+  expect shared_secret(tab).clues == [Stamp.cup.clue(), Stamp.ring.clue()]
+  for _ in 0..2 { tab.click("Undo") }
+  expect tab.is_disabled("Undo")
+  tab.click("Redo")
+  tab.reload()
+  expect shared_secret(tab).clues == [Stamp.cup, Stamp.heart, Stamp.ring].map(it => it.clue())
 }
+
+fn worded(stamp: Stamp, words: Str) -> Clue { Clue { ..stamp.clue(), words } }
+
+test "words go with their clue through each step of Undo and Redo, and names stay" {
+  set_time_limit(180s)
+  tab = open_maker()
+  tab.type(words_box, "One")
+  for control in ["Star", "Clue 2"] { tab.click(control) }
+  tab.type(words_box, "Two")
+  tab.press_in("Move Clue 2", "space")
+  for key in ["left", "space"] { tab.press(key) }
+  wait(500ms)
+  tab.type("To", "Sam")
+  tab.click("Remove this clue")
+
+  (star, boat, ring) = (worded(:star, "One"), worded(:boat, "Two"), Stamp.ring.clue())
+  steps: List<List<Clue>> = [
+    [Stamp.cup.clue(), Stamp.boat.clue(), ring],
+    [worded(:cup, "One"), Stamp.boat.clue(), ring],
+    [star, Stamp.boat.clue(), ring],
+    [star, boat, ring],
+    [boat, star, ring],
+    [star, ring],
+  ]
+  for (button, order) in [("Undo", steps.reversed()), ("Redo", copy steps)] {
+    for clues in order[1..] {
+      tab.click(button)
+      sent = shared_secret(tab)
+      expect sent.clues == clues and sent.to == "Sam"
+    }
+
+    expect tab.is_disabled(button)
+  }
+}
+
+test "a run of typing ends when its box is left, and is no step if it changes nothing" {
+  set_time_limit(180s)
+  tab = open_maker()
+  for key in ["a", "backspace"] {
+    tab.press_in(words_box, key)
+    expect tab.is_enabled("Undo") == (key == "a")
+  }
+
+  for label in [words_box, "To", words_box] { tab.press_in(label, "a") }
+  tab.click("Undo")
+  expect tab.value(words_box) == "a" and tab.is_enabled("Redo")
+  tab.press_in(words_box, "b")
+  expect tab.is_disabled("Redo")
+  for _ in 0..2 { tab.click("Undo") }
+  expect tab.value(words_box) == "" and tab.is_disabled("Undo")
+}
+
+test "the box's own undo never gives a clue another's words" {
+  set_time_limit(180s)
+  tab = open_maker()
+  tab.type(words_box, "One")
+  for key in ["ctrl+a", "backspace"] { tab.press_in(words_box, key) }
+  tab.click(each("Clue 2", "Remove this clue"))
+  for key in ["ctrl+z", "ctrl+z", "ctrl+shift+z"] {
+    tab.press_in(words_box, key)
+    expect tab.value(words_box) == ""
+  }
+}
+
+fn draw_stroke(tab: BrowserTab) { draw(tab, [(20, 20), (100, 20)]) }
 
 test "after drawing, Ctrl+Z takes back the stroke and then the words, and never the message" {
   set_time_limit(180s)
@@ -54,7 +127,7 @@ fn message_and_names(tab: BrowserTab) -> List<Text> {
 fn clues_shown(tab: BrowserTab) -> Text {
   chosen = tab.name_of(css(".clue[aria-pressed='true']"))
   "{chosen} of {tab.count(css(".clue"))}: {tab.value(words_box)}, {tab.count(css(".pad .ink"))} of "
-    + "{tab.count(css(".clue .ink"))} strokes. {tab.texts(css("figcaption strong")).join("")} "
+    + "{tab.count(css(".clue .ink"))} strokes. {caption(tab)} "
     + "{tab.is_enabled("Undo")} {tab.is_enabled("Redo")}"
 }
 
