@@ -18,6 +18,10 @@ const steps = [
 const moments = {
   "just after": async (tab, step) => {
     await step();
+    await tab.restartGpu();
+  },
+  "on the first frames after": async (tab, step) => {
+    await step();
     await tab.resetGraphics();
   },
   "just before": async (tab, step) => {

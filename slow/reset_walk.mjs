@@ -8,7 +8,6 @@ const titles = ["Clue 1 of 2", "Clue 2 of 2", "Will you mary me?"];
 async function walk(tab, atGate, atFind) {
   await tab.visit(typoCode);
   await tab.click("Step into the garden");
-  await tab.picture();
   await atGate();
   for (const title of titles) {
     await tab.click("Lead me there");

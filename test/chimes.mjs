@@ -5,19 +5,17 @@ import { typoCode, withBrowser } from "./chromium.mjs";
 
 function countNotes() {
   const start = OscillatorNode.prototype.start;
-  window.notes = 0;
+  window.notes = [];
   OscillatorNode.prototype.start = function (time) {
-    window.notes += 1;
+    window.notes.push(time);
     start.call(this, time);
   };
 }
 
 // Gives the number of notes since it was last asked. A few frames pass first, in case one is late.
-async function takeNotes() {
-  for (let frame = 0; frame < 3; frame++) await new Promise(requestAnimationFrame);
-  const { notes } = window;
-  window.notes = 0;
-  return notes;
+async function takeNotes(tab) {
+  await tab.settleFrames();
+  return tab.run(() => window.notes.splice(0).length);
 }
 
 await withBrowser(async (openTab) => {
@@ -33,11 +31,11 @@ await withBrowser(async (openTab) => {
     await tab.click(control);
     await tab.click("Lead me there");
     await tab.see(title);
-    assert.equal(await tab.run(takeNotes), notes, title);
+    assert.equal(await takeNotes(tab), notes, title);
   }
 
   await tab.send("Page.reload");
   await tab.click("Carry on");
   await tab.see("Will you mary me?");
-  assert.equal(await tab.run(takeNotes), 0);
+  assert.equal(await takeNotes(tab), 0);
 });

@@ -190,14 +190,39 @@ class Tab {
     return this.sendToBrowser("Browser.crashGpuProcess");
   }
 
-  // Restarts the GPU's process, and waits until the browser has given the canvas back.
-  async resetGraphics() {
+  // Waits until the page has painted, and that has reached the screen.
+  async settleFrames() {
+    await this.run(async () => {
+      for (let frame = 0; frame < 3; frame++) await new Promise(requestAnimationFrame);
+    });
+    await this.send("Page.captureScreenshot");
+  }
+
+  async gpuProcess() {
+    const { processInfo } = await this.sendToBrowser("SystemInfo.getProcessInfo");
+    return processInfo.find((it) => it.type === "GPU")?.id;
+  }
+
+  // Restarts the GPU's process at once, and waits until the page is being drawn by the new one. A
+  // canvas that hasn't had its first frame has nothing to lose, but any other has to be given back.
+  async restartGpu() {
+    const crashed = await until("there's a GPU", () => this.gpuProcess());
     await this.run(() => {
-      window.isRestored = false;
-      addEventListener("contextrestored", () => (window.isRestored = true), { capture: true });
+      window.canvasState = "kept";
+      addEventListener("contextlost", () => (window.canvasState = "lost"), { capture: true });
+      addEventListener("contextrestored", () => (window.canvasState = "back"), { capture: true });
     });
     await this.crashGraphics();
-    await until("the canvas is given back", () => this.run(() => window.isRestored));
+    await until("the GPU restarts", async () => ((await this.gpuProcess()) ?? crashed) !== crashed);
+    await this.settleFrames();
+    await until("the canvas isn't lost", () => this.run(() => window.canvasState !== "lost"));
+  }
+
+  // The same, once the canvas has been painted, so that it's sure to be lost and given back.
+  async resetGraphics() {
+    await this.settleFrames();
+    await this.restartGpu();
+    await until("the canvas is given back", () => this.run(() => window.canvasState === "back"));
   }
 
   async whileHidden(steps) {
