@@ -28,7 +28,7 @@ pub live board = @draft.board
 pub live to = @draft.to
 pub live from = @draft.from
 
-pub live secret = @draft.as_typed().tidied()
+pub live secret = @draft.as_typed().without_blank_names_or_words()
 pub live code = link.encode(@secret)
 
 pub live can_undo = @history.can_undo(@draft.board)

@@ -19,9 +19,9 @@ pub view Maker() {
 
   // As with the buttons, the preview turns to the clue.
   fn press_key(event: KeyEvent) {
-    match undoing.step_for(event) {
-      some(:back) if draft.can_undo => draft.undo()
-      some(:forward) if draft.can_redo => draft.redo()
+    match undoing.shortcut_for(event) {
+      some(:undo) if draft.can_undo => draft.undo()
+      some(:redo) if draft.can_redo => draft.redo()
       else => return
     }
 

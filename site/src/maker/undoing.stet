@@ -2,17 +2,17 @@
 import browser
 import widgets/shortcuts { Command }
 
-pub type Step = back | forward
+pub type Shortcut = undo | redo
 
 // These are listed even with nothing to undo, so that the browser never acts on them.
-const commands: List<Command<Step>> = [
-  Command { id: :back, label: "Undo", keys: "mod+z" },
-  Command { id: :forward, label: "Redo", keys: "mod+shift+z" },
+const commands: List<Command<Shortcut>> = [
+  Command { id: :undo, label: "Undo", keys: "mod+z" },
+  Command { id: :redo, label: "Redo", keys: "mod+shift+z" },
 ]
 
 var listener = shortcuts.Listener()
 
-pub fn step_for(event: KeyEvent) -> Step? {
+pub fn shortcut_for(event: KeyEvent) -> Shortcut? {
   if document.query_selector("dialog[open]") is not none { return none }
   @listener.press(event, commands)
 }

@@ -8,6 +8,10 @@ import ../rules/sight { Mark, sheet_bottom, sheet_half_width, sheet_top }
 const pixels_per_unit = 1.5
 const ink_color = "#fffaea"
 
+// A reset of the graphics wipes a pen's settings. Nothing here is dashed, so this one changes no
+// pixel, and is only there to be missed.
+const telltale_dash_offset = 1.0
+
 // Where a mark is on the print, in pixels.
 pub fn pixel_of(mark: Mark) -> (F64, F64) {
   (
@@ -24,11 +28,11 @@ pub type Print {
   pub readonly pattern: CanvasPattern,
 }
 
-// Each canvas is lost and given back in its own time, so a print has to ask its own. One that has
-// come back is known by its pen, which has forgotten its settings.
+// Each canvas is lost and given back in its own time, so a print has to ask its own.
 pub fn Print.renew_if_lost(edit self) {
   is_away = @pen.is_context_lost() catch _ { false }  // Not every browser can say.
-  if is_away or @pen.line_cap != :round { self = print(copy @sheet) }
+  was_reset = @pen.line_dash_offset != telltale_dash_offset
+  if is_away or was_reset { self = print(copy @sheet) }
 }
 
 pub fn print(take sheet: Sheet) -> Print {
@@ -39,7 +43,7 @@ pub fn print(take sheet: Sheet) -> Print {
   (width, height) = pixel_of(Mark { across: sheet_half_width, up: sheet_bottom })
   canvas = OffscreenCanvas(width, height)
   pen = canvas.get_context("2d") else panic("a new canvas has a 2D context")
-  pen.line_cap = :round  // Even a sheet with no traces needs this, for `renew_if_lost`.
+  pen.line_dash_offset = telltale_dash_offset
   for traced in sheet.traces { print_trace(pen, traced) }
   for index, line in sheet.lines { print_line(pen, line, direction_of(sheet.lines, index)) }
   pattern = pen.create_pattern(canvas, "no-repeat") else panic("a canvas is always ready to use")
@@ -49,6 +53,7 @@ pub fn print(take sheet: Sheet) -> Print {
 fn print_trace(pen: OffscreenCanvasRenderingContext2D, traced: Trace) {
   pen.stroke_style = ink_color
   pen.line_width = F64(ink_width) * pixels_per_unit
+  pen.line_cap = :round
   pen.line_join = :round
   pen.begin_path()
   for index, mark in traced.marks {

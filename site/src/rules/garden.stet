@@ -14,6 +14,11 @@ import ./tearing { Piece }
 // A scrap leans by up to this slope, in hundredths, so that it can be seen from the side too.
 const steepest_lean = 130
 
+// Each picture has its own stream of dice, so editing one leaves the others' scraps as they were.
+const message_stream = 0
+
+fn clue_stream(index: Int) -> Int { index + 1 }
+
 pub data Corner { mark: Mark, depth: Int }
 
 // `whim` is a number of its own, from which a scrap gets its shade and its way of swaying.
@@ -77,25 +82,31 @@ pub fn grow(secret: Secret) -> Garden {
   claim result.pictures[secret.clues.size].sheet == Sheet { lines: set_lines(secret.message) }
 
   // No piece of any picture is lost or doubled on its way into the garden.
-  claim every i in 0..secret.clues.size { result.pictures[i].is_all_hung(secret.seed, i + 1) }
-  claim result.pictures[secret.clues.size].is_all_hung(secret.seed, 0)
+  claim every i in 0..secret.clues.size {
+    result.pictures[i].is_all_hung(secret.seed, clue_stream(i))
+  }
+
+  claim result.pictures[secret.clues.size].is_all_hung(secret.seed, message_stream)
 
   // Each picture is worked out from its own sheet and the seed alone, and the grounds from neither.
   claim identical(result.grounds, planting.lay_out(secret.seed, secret.clues.size + 1))
   claim every i, picture in result.pictures {
-    picture
-      == tear_and_hang(picture.sheet, secret.seed, if i < secret.clues.size { i + 1 } else { 0 })
+    picture == tear_and_hang(
+      picture.sheet,
+      secret.seed,
+      if i < secret.clues.size { clue_stream(i) } else { message_stream },
+    )
   }
 
   grounds = planting.lay_out(secret.seed, secret.clues.size + 1)
   var pictures = List<Picture>()
   for index, clue in secret.clues {
     sheet = for_clue(clue, grounds.viewpoints[index], grounds.viewpoints[index + 1].spot)
-    pictures.push(tear_and_hang(sheet, secret.seed, index + 1))
+    pictures.push(tear_and_hang(sheet, secret.seed, clue_stream(index)))
   }
 
-  words = Sheet { lines: set_lines(secret.message) }
-  pictures.push(tear_and_hang(words, secret.seed, 0))
+  message_sheet = Sheet { lines: set_lines(secret.message) }
+  pictures.push(tear_and_hang(message_sheet, secret.seed, message_stream))
   Garden { seed: secret.seed, grounds, pictures }
 }
 
@@ -110,7 +121,6 @@ pub fn Garden.place_of(self, index: Int, corner: Corner) -> Point {
   @viewpoint(index).point_at(corner.mark, corner.depth)
 }
 
-// Each picture has its own stream of dice, so editing one leaves the others' scraps as they were.
 fn tear_and_hang(take sheet: Sheet, seed: Int, stream: Int) -> Picture {
   claim result.is_in_wedge(), identical(result.sheet, sheet)
   claim result.is_all_hung(seed, stream), result.is_whole(), not result.scraps.is_empty()

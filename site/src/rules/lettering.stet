@@ -30,18 +30,23 @@ fn leading(size: Int) -> Int { size * 13 / 10 }
 
 pub fn spelled(lines: [Line]) -> Text { lines.map(line => line.text).join("") }
 
-pub fn set_lines(message: Str, setting: Setting = :message) -> List<Line> {
+pub fn set_lines(text: Str, setting: Setting = :message) -> List<Line> {
   // Every character that was typed is there, once and in order.
-  claim spelled(result) == message
+  claim spelled(result) == text
   claim every line in result { line.size == result[0].size and line.up <= result[0].up }
   claim every line in result { line.size >= setting.smallest_size }
 
-  size = best_size(message, setting)
-  rows = cut(message, row_sizes(message, size))
+  size = best_size(text, setting)
+  rows = cut(text, row_sizes(text, size))
   top = top_line_up(setting, rows.size, size)
   var lines = List<Line>()
-  for index, text in rows {
-    lines.push(Line { text, up: top - index * leading(size), width: width_of(text, size), size })
+  for index, row in rows {
+    lines.push(Line {
+      text: row,
+      up: top - index * leading(size),
+      width: width_of(row, size),
+      size,
+    })
   }
 
   lines
@@ -58,12 +63,12 @@ fn top_line_up(setting: Setting, row_count: Int, size: Int) -> Int {
 }
 
 // Whatever sizes are proposed, no text is lost, since the last row takes all that's left.
-fn cut(message: Str, sizes: [Int]) -> List<Text> {
-  claim result.join("") == message
+fn cut(text: Str, sizes: [Int]) -> List<Text> {
+  claim result.join("") == text
 
-  var rows = List<Text>(), rest = message
+  var rows = List<Text>(), rest = text
   for size in sizes {
-    invariant rows.join("") + rest == message
+    invariant rows.join("") + rest == text
 
     row = rest.first_bytes(size)
     rows.push(row)
@@ -74,11 +79,11 @@ fn cut(message: Str, sizes: [Int]) -> List<Text> {
   rows
 }
 
-fn best_size(message: Str, setting: Setting) -> Int {
+fn best_size(text: Str, setting: Setting) -> Int {
   claim result >= setting.smallest_size
 
   var size = setting.largest_size
-  while size > setting.smallest_size and not fits(message, size, setting.tallest) {
+  while size > setting.smallest_size and not fits(text, size, setting.tallest) {
     invariant size >= setting.smallest_size and size % 5 == 0
 
     size -= 5
@@ -87,19 +92,19 @@ fn best_size(message: Str, setting: Setting) -> Int {
   size
 }
 
-fn fits(message: Str, size: Int, tallest: Int) -> Bool {
-  keeps_words = message.words().all(word => width_of(word, size) <= widest)
-  row_count = row_sizes(message, size).size + 1
+fn fits(text: Str, size: Int, tallest: Int) -> Bool {
+  keeps_words = text.words().all(word => width_of(word, size) <= widest)
+  row_count = row_sizes(text, size).size + 1
   row_count * leading(size) <= tallest and (keeps_words or size <= word_breaking_size)
 }
 
 // The size in bytes of each row but the last. A row keeps the space or line break that ends it.
-fn row_sizes(message: Str, size: Int) -> List<Int> {
+fn row_sizes(text: Str, size: Int) -> List<Int> {
   var sizes = List<Int>(), row_start = 0, word_start = 0, at = 0
-  for character in unicode.graphemes(message) {
+  for character in unicode.graphemes(text) {
     end = at + character.size
     if is_space(character) { word_start = end }
-    while width_of(message[row_start..end], size) > widest {
+    while width_of(text[row_start..end], size) > widest {
       next_start = if word_start > row_start { word_start } else { at }
       sizes.push(next_start - row_start)
       row_start = next_start

@@ -16,7 +16,7 @@ pub fn destination_of(url: Str) -> Destination {
   if code.is_empty() { return :maker }
   secret = decode(fragment) else return :damaged
   if secret.problem() is not none { return :damaged }
-  :walk(code.utf8_lossy(), secret.tidied())
+  :walk(code.utf8_lossy(), secret.without_blank_names_or_words())
 }
 
 pub fn encode(secret: Secret) -> Text {

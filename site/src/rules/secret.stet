@@ -13,9 +13,9 @@ pub const most_dots = 300
 // A drawing is this many steps across and down. A link uses the bytes above it as punctuation.
 pub const pad_size = 240
 
-pub type Step = u8 where it < pad_size
+pub type Coordinate = u8 where it < pad_size
 
-pub data Dot { x: Step, y: Step }
+pub data Dot { x: Coordinate, y: Coordinate }
 
 // A link stores these by position, so add new ones at the end.
 pub table Paper | label: Str | hue: Int | lightness: Int {
@@ -48,9 +48,13 @@ pub type Problem =
   | line_break(field: Field)
 
 // A place beyond the pad gives a dot on its edge.
-pub fn Dot.nearest(x: F64, y: F64) -> Dot { Dot { x: nearest_step(x), y: nearest_step(y) } }
+pub fn Dot.nearest(x: F64, y: F64) -> Dot {
+  Dot { x: nearest_coordinate(x), y: nearest_coordinate(y) }
+}
 
-fn nearest_step(place: F64) -> Step { u8(place.round().to_int_clamped(0, pad_size - 1)) }
+fn nearest_coordinate(place: F64) -> Coordinate {
+  u8(place.round().to_int_clamped(0, pad_size - 1))
+}
 
 pub fn Drawing.dot_count(self) -> Int { @strokes.sum(stroke => stroke.dots.size) }
 
@@ -73,7 +77,7 @@ pub fn as_sent(text: Str) -> Str {
   if visible_part(text).is_empty() { "" } else { text }
 }
 
-pub fn Secret.tidied(self) -> Secret {
+pub fn Secret.without_blank_names_or_words(self) -> Secret {
   clues = @clues.map(clue => Clue { ..clue, words: as_sent(clue.words) })
   Secret { ..self, clues, to: as_sent(@to), from: as_sent(@from) }
 }

@@ -68,7 +68,7 @@ test "only a clue with neither a drawing nor words is blank" {
 
 test "a box with nothing to see counts as empty, however full, and any other is kept as it is" {
   blank = unseen.repeat(5)
-  expect worded(words: blank, to: blank, from: blank).tidied() == worded()
+  expect worded(words: blank, to: blank, from: blank).without_blank_names_or_words() == worded()
   kept = worded(words: " a ", to: "\u{200F}Sam ", from: " Jo")
-  expect kept.tidied() == kept
+  expect kept.without_blank_names_or_words() == kept
 }
